@@ -1,0 +1,93 @@
+// Times in a song, and the frames that they fall on.
+//
+// Times and rates are whole numbers, and a frame is always worked out from the start of the song,
+// never from the note before. So there's no error to build up.
+
+pub const second = 1_000_000
+const max_seconds = 24 * 60 * 60
+const max_frames_per_second = 1000
+
+// Microseconds since the start of the song.
+pub type Time = Int where 0 <= it <= max_seconds * second
+
+// Frame 0 starts with the song.
+pub type Frame = Int where 0 <= it <= max_seconds * max_frames_per_second
+
+type RateTerm = Int where 1 <= it <= max_frames_per_second * 1000
+
+// So many frames in so many seconds, such as 30,000 in 1,001.
+pub data Rate { frames: RateTerm, seconds: RateTerm }
+  where seconds <= frames <= seconds * max_frames_per_second
+
+// Reads a number such as 12.5 as millionths. Any places after the sixth are ignored.
+fn read_millionths(text: Str) -> Int? {
+  (whole, point) = text.cut('.')
+  places = point else "0"
+  if places.is_empty() or not places.bytes.all(byte => byte.is_digit()) { return none }
+  fraction = try places.first_bytes(6).pad_end(6, '0').parse_digits(10)
+  millionths = try Int.of(try whole.parse_digits(10))?.checked_mul(1_000_000)
+  millionths.checked_add(try Int.of(fraction))
+}
+
+// Reads seconds, as in 62.5, or minutes and seconds, as in 1:02.5.
+pub fn read_time(text: Str) -> Time? {
+  (minutes, some(seconds)) = text.cut(':') else return Time.of(try read_millionths(text))
+  within_minute = try read_millionths(seconds)
+  if within_minute >= 60 * second { return none }
+  Time.of(i128(try minutes.parse_digits(10)) * 60 * second + within_minute)
+}
+
+// Returns the time in seconds, to the nearest thousandth.
+pub fn seconds_text(microseconds: Size) -> Text {
+  milliseconds = (microseconds + 500) / 1000
+  "{milliseconds / 1000}.{(milliseconds % 1000).zero_pad(3)}"
+}
+
+// Television's rates go by rounded names. Taken at its word, 29.97 would drift from the picture.
+table exact_rate(name: Str) -> Str {
+  "23.976" or "23.98" => "24000/1001"
+  "29.97"             => "30000/1001"
+  "47.952" or "47.95" => "48000/1001"
+  "59.94"             => "60000/1001"
+  "119.88"            => "120000/1001"
+  else                => name
+}
+
+// Reads a rate such as 24, 12.5 or 30000/1001.
+pub fn read_rate(text: Str) -> Rate? {
+  if exact_rate(text).cut('/') is (frames, some(seconds)) {
+    return rate_of(try frames.to_int(), try seconds.to_int())
+  }
+
+  rate_of(try read_millionths(text), 1_000_000)
+}
+
+fn rate_of(all_frames: Int, all_seconds: Int) -> Rate? {
+  if all_frames < 1 or all_seconds < 1 { return none }
+  common = all_frames.gcd(all_seconds)
+  frames = try RateTerm.of(all_frames / common)
+  seconds = try RateTerm.of(all_seconds / common)
+  if seconds <= frames <= seconds * max_frames_per_second { Rate { frames, seconds } } else { none }
+}
+
+pub Rate is Shown {
+  fn text(self) -> Text {
+    if @seconds == 1 { "{@frames}" } else { "{@frames}/{@seconds}" }
+  }
+}
+
+// Returns the frame whose start is nearest to `time`. A tie goes to the later one.
+pub fn Rate.frame_at(self, time: Time) -> Frame {
+  // It's never more than half a frame out, however late in the song.
+  claim 2 * (result * @seconds * second - time * @frames).abs() <= @seconds * second
+
+  (2 * time * @frames + @seconds * second) / (2 * @seconds * second)
+}
+
+// Returns when a frame starts, in microseconds.
+pub fn Rate.start_of(self, frame: Frame) -> Size { Size(i128(frame) * @seconds * second / @frames) }
+
+pub proof fn frames_keep_their_order(rate: Rate, earlier: Time, later: Time) {
+  require earlier <= later
+  claim rate.frame_at(earlier) <= rate.frame_at(later)
+}

@@ -1,0 +1,31 @@
+const film = Rate { frames: 24, seconds: 1 }
+const television = Rate { frames: 30_000, seconds: 1001 }
+
+expect read_time("0") == 0
+expect read_time("62.5") == 62_500_000
+expect read_time("1:02.5") == 62_500_000
+expect read_time("0.33333333333333331") == 333_333
+expect read_time("1440:00") == 86_400_000_000
+
+test "what isn't a time is refused" {
+  expect read_time(each("", "-1", "+1", "1.", ".5", "1.2.3", "1.5s", "1e3", "1,5")) is none
+  expect read_time(each("1:60", "1:", ":5", "1:2:3", "0.1234567x")) is none
+  expect read_time(each("86400.000001", "9223372036854775807", "9223372036854775807:00")) is none
+}
+
+expect read_rate("24") == film
+expect read_rate("48/2") == film
+expect read_rate("29.97") == television
+expect read_rate("12.5") == Rate { frames: 25, seconds: 2 }
+
+test "what isn't a rate is refused" {
+  expect read_rate(each("", "0", "0.5", "-24", "1001", "24/0", "0/0", "24/", "fast")) is none
+}
+
+expect film.frame_at(20_833) == 0
+expect film.frame_at(20_834) == 1
+expect Rate { frames: 25, seconds: 1 }.frame_at(20_000) == 1
+expect television.frame_at(10_010 * second) == 300_000
+
+expect seconds_text(film.start_of(1)) == "0.042"
+expect seconds_text(television.start_of(300_000)) == "10010.000"
