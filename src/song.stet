@@ -1,0 +1,129 @@
+// Reads a song: its lines, who sings each, and when each syllable is sung.
+import unicode
+import ./hangul { Block }
+import ./source { Problem, Statement }
+import ./timing { Time }
+
+// `line all` is sung by the whole cast.
+pub const everyone = "all"
+const default_legato: Time = timing.second / 10
+
+pub data Syllable { block: Block, start: Time, end: Time, line_number: Size } where start <= end
+
+// The syllables are in order, and don't overlap.
+pub data Line { singers: List<Text>, syllables: List<Syllable>, line_number: Size }
+  where syllables.size > 0
+
+// The lines are in order of their starts, and end by `length`. They may overlap, as a harmony does.
+pub data Song { length: Time, lines: List<Line> }
+
+pub fn Syllable.runs_into(self, next: Syllable) -> Bool { @end == next.start }
+
+pub fn Line.start(self) -> Time { @syllables[0].start }
+pub fn Line.end(self) -> Time { @syllables[@syllables.size - 1].end }
+
+pub fn Line.is_sung_by(self, name: Str) -> Bool {
+  @singers.any(singer => singer == name or singer == everyone)
+}
+
+// A `line` statement, and the notes below it.
+data Section { heading: Statement, notes: List<Statement> }
+
+pub fn read(text: Str) -> Song {
+  var length: Time? = none, legato: Time? = none, sections = List<Section>()
+  for statement in source.statements(text) {
+    match statement.words[0] {
+      "length" => read_setting(statement, edit length)
+      "legato" => read_setting(statement, edit legato)
+      "line" => sections.push(Section { heading: statement, notes: [] })
+      else => {
+        edit section = sections.last()
+          else fail statement.problem("expected `line SINGER` before the first note")
+        section.notes.push(statement)
+      }
+    }
+  }
+
+  lines = sections.map(section => read_line(section, legato else default_legato))
+  last = lines.max_by(line => line.end())
+    else fail Problem { line_number: none, message: "the song has no lines" }
+  if length is some(given) and given < last.end() {
+    fail Problem { line_number: last.line_number, message: "this line runs past the song's length" }
+  }
+
+  Song { length: length else last.end(), lines: lines.sorted_by(line => line.start()) }
+}
+
+fn read_setting(statement: Statement, edit setting: Time?) {
+  name = statement.words[0]
+  [_, time] = statement.words else fail statement.problem("expected `{name} TIME`")
+  if setting is not none { fail statement.problem("`{name}` is given twice") }
+  setting = read_time(statement, time)
+}
+
+fn read_time(statement: Statement, word: Str) -> Time {
+  timing.read_time(word)
+    else fail statement.problem("`{word}` isn't a time of up to 24 hours, such as 62.5 or 1:02.5")
+}
+
+fn read_line(section: Section, legato: Time) -> Line {
+  heading = section.heading
+  if heading.words.size == 1 { fail heading.problem("expected `line SINGER`") }
+  var syllables = List<Syllable>()
+  for note in section.notes { add_note(edit syllables, note, legato) }
+  if syllables.is_empty() { fail heading.problem("this line has no notes") }
+  Line { singers: copy heading.words[1..], syllables, line_number: heading.line_number }
+}
+
+fn add_note(edit syllables: List<Syllable>, note: Statement, legato: Time) {
+  if note.words.size < 3 { fail note.problem("expected a note, as in `1.5 2.25 사`") }
+  start = read_time(note, note.words[0])
+  end = read_time(note, note.words[1])
+  if end <= start { fail note.problem("a note has to end after it starts") }
+  lyric = note.words[2..].join("")
+  is_held = lyric == "-"
+
+  if edit syllables.last() is some(previous) {
+    if start < previous.end {
+      fail note.problem("this note starts before the one above ends")
+    }
+
+    if is_held {
+      previous.end = end
+      return
+    }
+
+    if start - previous.end <= legato { previous.end = start }
+  } else if is_held {
+    fail note.problem("`-` holds a syllable, but this line has none yet")
+  }
+
+  // Several syllables on one note share it equally.
+  blocks = read_blocks(note, lyric)
+  for index, block in blocks {
+    syllables.push(Syllable {
+      block,
+      start: start + (end - start) * index / blocks.size,
+      end: start + (end - start) * (index + 1) / blocks.size,
+      line_number: note.line_number,
+    })
+  }
+}
+
+fn read_blocks(note: Statement, lyric: Str) -> List<Block> {
+  var blocks = List<Block>()
+  for character in lyric.chars {
+    if hangul.split(character) is some(block) {
+      blocks.push(block)
+    } else if not is_unsung(character) {
+      fail note.problem("`{character}` isn't a Hangul syllable: spell the word as it's sung")
+    }
+  }
+
+  if blocks.is_empty() { fail note.problem("this note has no syllable") }
+  blocks
+}
+
+fn is_unsung(character: Char) -> Bool {
+  unicode.is_punctuation_or_symbol(character) or unicode.is_default_ignorable(character)
+}

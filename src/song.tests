@@ -1,0 +1,59 @@
+// Lists each line's syllables, with their times in milliseconds.
+fn outline(text: Str) -> Text {
+  read(text).lines
+    .map(
+      line => line.syllables.map(s => "{s.block.joined()}{s.start / 1000}-{s.end / 1000}").join(" ")
+    )
+    .join(" / ")
+}
+
+fn problem_in(text: Str) -> Text {
+  _ = read(text) catch problem { return "{problem.line_number else 0}: {problem.message}" }
+  "none"
+}
+
+test "a song has lines, singers and a length" {
+  song = read("length 0:05\nline mina joon\n1 2 사\nline all\n3 4 랑")
+  expect song.length == 5_000_000
+  expect song.lines.map(line => line.is_sung_by("joon")) == [true, true]
+  expect song.lines.map(line => line.is_sung_by("sora")) == [false, true]
+}
+
+test "without a length, a song ends with its latest note" {
+  expect read("line a\n1 9 사\nline b\n2 3 랑").length == 9_000_000
+}
+
+test "lines are put in order of time" {
+  expect outline("line a\n3 4 나\nline b\n1 2 가") == "가1000-2000 / 나3000-4000"
+}
+
+test "syllables share a note equally, and punctuation isn't sung" {
+  expect outline("line a\n0 1 “사랑 해~!”") == "사0-333 랑333-666 해666-1000"
+}
+
+test "a dash holds a syllable through more notes" {
+  expect outline("line a\n0 1 밤\n1 2 -\n2.5 3 -\n3 4 에") == "밤0-3000 에3000-4000"
+}
+
+test "a short gap is sung through, but only within a line" {
+  notes = "line a\n0 0.9 가\n1 1.899 나\n2 2.95 다\nline a\n3 4 라"
+  expect outline(notes) == "가0-1000 나1000-1899 다2000-2950 / 라3000-4000"
+  expect outline("legato 0\n{notes}") == "가0-900 나1000-1899 다2000-2950 / 라3000-4000"
+}
+
+test "each mistake is reported with its line" {
+  expect problem_in("# nothing") == "0: the song has no lines"
+  expect problem_in("0 1 가") == "1: expected `line SINGER` before the first note"
+  expect problem_in("line\n0 1 가") == "1: expected `line SINGER`"
+  expect problem_in("line a\nline b\n0 1 가") == "1: this line has no notes"
+  expect problem_in("line a\n0 가") == "2: expected a note, as in `1.5 2.25 사`"
+  expect problem_in("line a\n0 x 가").starts_with("2: `x` isn't a time")
+  expect problem_in("line a\n1 1 가") == "2: a note has to end after it starts"
+  expect problem_in("line a\n0 2 가\n1 3 나") == "3: this note starts before the one above ends"
+  expect problem_in("line a\n0 1 -") == "2: `-` holds a syllable, but this line has none yet"
+  expect problem_in("line a\n0 1 오 baby").starts_with("2: `b` isn't a Hangul syllable")
+  expect problem_in("line a\n0 1 ...") == "2: this note has no syllable"
+  expect problem_in("length 1\nline a\n0 2 가") == "2: this line runs past the song's length"
+  expect problem_in("length 1\nlength 2") == "2: `length` is given twice"
+  expect problem_in("legato") == "1: expected `legato TIME`"
+}

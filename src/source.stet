@@ -1,0 +1,34 @@
+// What the input files have in common: one statement on each line, made of words.
+import unicode
+
+// A mistake in an input file.
+pub data Problem { line_number: Size?, message: Text }
+
+pub data Statement { line_number: Size, words: List<Text> } where words.size > 0
+
+pub fn Statement.problem(self, message: Str) -> Problem {
+  Problem { line_number: @line_number, message }
+}
+
+// Leaves out blank lines, and comments, which start with a word that starts with #.
+pub fn statements(text: Str) -> List<Statement> {
+  // Some systems save a syllable block as its separate letters. This joins them.
+  composed = unicode.nfc(text.trim_prefix("\u{feff}"))
+  var found = List<Statement>()
+  for index, line in composed.lines() {
+    var words = List<Text>()
+    for word in unicode.words(line) {
+      if word.starts_with("#") { break }
+      words.push(word)
+    }
+
+    if words.size > 0 { found.push(Statement { line_number: index + 1, words }) }
+  }
+
+  found
+}
+
+expect statements("\u{feff}a  b#1 # c\r\n\n# d\n\t\u{1112}\u{1161}\u{11ab}\u{3000}e") == [
+  Statement { line_number: 1, words: ["a", "b#1"] },
+  Statement { line_number: 4, words: ["한", "e"] },
+]
