@@ -13,6 +13,21 @@ const blocks_per_opening = vowels.size * blocks_per_vowel
 
 pub data Block { opening: Char, vowel: Char, ending: Char? }
 
+// A letter's place in its block.
+pub table Place | noun: Str {
+  opening       | "an opening"
+  vowel         | "a vowel"
+  ending        | "an ending"
+}
+
+pub fn Place.takes(self, letter: Char) -> Bool {
+  match self {
+    :opening => openings.has(letter)
+    :vowel => vowels.has(letter)
+    :ending => endings.has(letter)
+  }
+}
+
 // Returns none for anything but a whole syllable block.
 pub fn split(character: Char) -> Block? {
   if character is not '가'..='힣' { return none }

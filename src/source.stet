@@ -1,5 +1,6 @@
 // What the input files have in common: one statement on each line, made of words.
 import unicode
+import ./hangul { Place }
 
 // A mistake in an input file.
 pub data Problem { line_number: Size?, message: Text }
@@ -8,6 +9,11 @@ pub data Statement { line_number: Size, words: List<Text> } where words.size > 0
 
 pub fn Statement.problem(self, message: Str) -> Problem {
   Problem { line_number: @line_number, message }
+}
+
+pub fn Statement.letter(self, word: Str, place: Place) -> Char {
+  if word.char_list() is [letter] and place.takes(letter) { return letter }
+  fail @problem("`{word}` isn't {place.noun}")
 }
 
 // Leaves out blank lines, and comments, which start with a word that starts with #.

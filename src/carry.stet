@@ -1,0 +1,76 @@
+// Carries endings into the syllables that follow them, by the animator's rules.
+import ./hangul { Block }
+import ./song { Syllable }
+import ./source { Statement }
+
+// Where two syllables meet. With no vowel, it stands for every vowel.
+data Join { ending: Char, opening: Char, vowel: Char? }
+data Outcome { ending: Char?, opening: Char }
+
+pub type Rules { outcomes: Map<Join, Outcome> }
+
+pub fn Rules.empty() -> Rules { Rules { outcomes: Map() } }
+
+pub fn read(text: Str) -> Rules {
+  var rules = Rules.empty()
+  for statement in source.statements(text) {
+    [ending, next, "=", new_ending, new_opening] =
+      statement.words else fail statement.problem("expected a rule, as in `ㄺ ㅇ = ㄹ ㄱ`")
+    join = read_join(statement, ending, next)
+    if rules.outcomes.has(join) {
+      fail statement.problem("there's already a rule for `{ending} {next}`")
+    }
+
+    rules.outcomes[join] = Outcome {
+      ending: if new_ending == "-" { none } else { statement.letter(new_ending, :ending) },
+      opening: statement.letter(new_opening, :opening),
+    }
+  }
+
+  rules
+}
+
+fn read_join(statement: Statement, ending_word: Str, next: Str) -> Join {
+  ending = statement.letter(ending_word, :ending)
+  if next.char_list() is [character] and hangul.split(character) is some(block) {
+    if block.ending is not none { fail statement.problem("write `{next}` without its ending") }
+    return Join { ending, opening: block.opening, vowel: block.vowel }
+  }
+
+  Join { ending, opening: statement.letter(next, :opening), vowel: none }
+}
+
+// A rule that names the vowel comes before one that doesn't.
+fn Rules.outcome(self, first: Syllable, next: Syllable) -> Outcome? {
+  if not first.runs_into(next) { return none }
+  join = Join { ending: try first.block.ending, opening: next.block.opening, vowel: none }
+  @outcomes.get(Join { ..join, vowel: next.block.vowel }) else @outcomes.get(join)
+}
+
+// Returns each syllable of a line as it's sung.
+pub fn Rules.apply(self, line: [Syllable]) -> List<Block> {
+  // No syllable is lost, and no vowel changes.
+  claim result.size == line.size
+  claim every i, syllable in line { result[i].vowel == syllable.block.vowel }
+
+  // Nothing is carried across a pause, or over either end of the line.
+  claim every i, syllable in line {
+    if i == 0 or line[i - 1].end != syllable.start { result[i].opening == syllable.block.opening }
+  }
+
+  claim every i, syllable in line {
+    if i == line.size - 1 or syllable.end != line[i + 1].start {
+      result[i].ending == syllable.block.ending
+    }
+  }
+
+  List.filled_by(line.size, i => {
+    var block = line[i].block
+    if i > 0 and @outcome(line[i - 1], line[i]) is some(before) { block.opening = before.opening }
+    if i + 1 < line.size and @outcome(line[i], line[i + 1]) is some(after) {
+      block.ending = after.ending
+    }
+
+    block
+  })
+}

@@ -1,0 +1,49 @@
+const standard: Str = embed "../example/rules.txt"
+
+fn sung(rules: Str, notes: Str) -> Text {
+  line = song.read("line a\n{notes}").lines[0]
+  read(rules).apply(line.syllables).map(block => "{block.joined()}").join("")
+}
+
+fn problem_in(text: Str) -> Text {
+  _ = read(text) catch problem { return "{problem.line_number else 0}: {problem.message}" }
+  "none"
+}
+
+test "the example's rules give the standard pronunciations" {
+  (written, spoken) = each(
+    ("꽃을", "꼬츨"),
+    ("젊은이", "절므니"),
+    ("없어", "업써"),
+    ("사랑이", "사랑이"),
+    ("좋아", "조아"),
+    ("싫어", "시러"),
+    ("입학", "이팍"),
+    ("같이", "가치"),
+    ("같아", "가타"),
+    ("밤하늘", "밤하늘"),
+  )
+  expect sung(standard, "0 1 {written}") == spoken
+}
+
+test "only the supplied rules are used" {
+  expect sung("", "0 1 밤에") == "밤에"
+  expect sung("ㅂ ㄴ = ㅁ ㄴ", "0 1 입는밤에") == "임는밤에"
+}
+
+test "a rule's outcome doesn't set off another rule" {
+  expect sung("ㅂ ㄴ = ㅁ ㄴ\nㅁ ㄴ = - ㅁ", "0 1 입는") == "임는"
+}
+
+test "an ending crosses a short gap, but not a pause" {
+  expect sung(standard, "0 0.95 밤\n1 2 에") == "바메"
+  expect sung(standard, "0 0.5 밤\n1 2 에") == "밤에"
+}
+
+test "each mistake is reported with its line" {
+  expect problem_in("ㄱ ㅇ - ㄱ") == "1: expected a rule, as in `ㄺ ㅇ = ㄹ ㄱ`"
+  expect problem_in("ㄸ ㅇ = - ㄸ") == "1: `ㄸ` isn't an ending"
+  expect problem_in("ㄺ ㅇ = - ㄺ") == "1: `ㄺ` isn't an opening"
+  expect problem_in("ㄱ 인 = - ㄱ") == "1: write `인` without its ending"
+  expect problem_in("ㄱ ㅇ = - ㄱ\nㄱ ㅇ = ㄱ ㅇ") == "2: there's already a rule for `ㄱ ㅇ`"
+}
