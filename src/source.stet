@@ -11,6 +11,13 @@ pub fn Statement.problem(self, message: Str) -> Problem {
   Problem { line_number: @line_number, message }
 }
 
+// Returns the words between the keyword and `=`, and those after it. Neither side is empty.
+pub fn Statement.sides(self) -> ([Text], [Text])? {
+  at = try @words.find("=")
+  if at < 2 or at == @words.size - 1 or @words[at + 1..].has("=") { return none }
+  (@words[1..at], @words[at + 1..])
+}
+
 pub fn Statement.letter(self, word: Str, place: Place) -> Char {
   if word.char_list() is [letter] and place.takes(letter) { return letter }
   fail @problem("`{word}` isn't {place.noun}")

@@ -1,0 +1,108 @@
+// Reads the table that gives a mouth shape for each Korean letter.
+import ./hangul { Block, Place }
+import ./source { Problem, Statement }
+
+// A vowel always has a main shape. A consonant may have none, and never has a glide.
+data Entry { glide: Text?, main: Text? }
+
+pub type Table {
+  entries: Map<(Place, Char), Entry> = Map(),
+  closures: Set<Text> = Set(),
+  substitutes: Map<Text, List<Text>> = Map(),
+}
+
+// The shapes of one syllable, in the order that they're sung.
+pub data Shapes { opening: Text?, glide: Text?, vowel: Text, ending: Text? }
+
+pub data MissingLetter { place: Place, letter: Char }
+
+pub fn Table.shapes_of(self, block: Block) -> Shapes {
+  vowel = @entry(:vowel, block.vowel)
+  Shapes {
+    opening: @entry(:opening, block.opening).main,
+    glide: vowel.glide,
+    vowel: vowel.main else panic("a vowel has a shape"),
+    ending: if block.ending is some(letter) { @entry(:ending, letter).main } else { none },
+  }
+}
+
+fn Table.entry(self, place: Place, letter: Char) -> Entry {
+  @entries.get((place, letter)) else fail MissingLetter { place, letter }
+}
+
+pub fn Table.is_closure(self, shape: Str) -> Bool { @closures.has(shape) }
+
+// Returns what may stand in for a shape, best first.
+pub fn Table.substitutes_for(self, shape: Str) -> List<Text> { @substitutes.get(shape) else [] }
+
+pub fn read(text: Str) -> Table {
+  var mouths = Table {}, closure_lines = List<Statement>()
+  for statement in source.statements(text) {
+    keyword = statement.words[0]
+    if Place.from_name(keyword) is some(place) {
+      mouths.add_letters(statement, place)
+    } else if keyword == "substitute" {
+      mouths.add_substitutes(statement)
+    } else if keyword == "closure" {
+      closure_lines.push(statement)
+    } else {
+      fail statement.problem("expected `opening`, `vowel`, `ending`, `closure` or `substitute`")
+    }
+  }
+
+  // A closure that was forgotten or misspelled would quietly be dropped like any other consonant.
+  for statement in closure_lines { mouths.add_closures(statement) }
+  if mouths.closures.is_empty() {
+    fail Problem {
+      line_number: none,
+      message: "say which shape closes the lips, as in `closure M`",
+    }
+  }
+
+  mouths
+}
+
+fn Table.add_letters(edit self, statement: Statement, place: Place) {
+  (letters, shapes) =
+    statement.sides() else fail statement.problem("expected `{place.name} LETTER... = SHAPE`")
+  entry = read_entry(statement, place, shapes)
+  for word in letters {
+    key = (place, statement.letter(word, place))
+    if @entries.has(key) {
+      fail statement.problem("the {place.name} {word} is given twice")
+    }
+
+    @entries[key] = entry
+  }
+}
+
+fn read_entry(statement: Statement, place: Place, shapes: [Text]) -> Entry {
+  if place is not :vowel {
+    [shape] = shapes else fail statement.problem("{place.noun} takes one shape, or a dash")
+    return Entry { glide: none, main: if shape == "-" { none } else { shape } }
+  }
+
+  if shapes.has("-") { fail statement.problem("a vowel needs a shape") }
+  match shapes {
+    [main] => Entry { glide: none, main }
+    [glide, main] => Entry { glide, main }
+    else => fail statement.problem("a vowel takes one shape, or a glide and a shape")
+  }
+}
+
+fn Table.add_substitutes(edit self, statement: Statement) {
+  some(([shape], others)) =
+    statement.sides() else fail statement.problem("expected `substitute SHAPE = SHAPE...`")
+  if @substitutes.has(shape) { fail statement.problem("`{shape}` already has substitutes") }
+  @substitutes[shape] = copy others
+}
+
+fn Table.add_closures(edit self, statement: Statement) {
+  for shape in statement.words[1..] {
+    if not @entries.any((key, entry) => key.0 is not :vowel and entry.main == shape) {
+      fail statement.problem("no opening or ending has the shape `{shape}`")
+    }
+
+    _ = @closures.add(shape)
+  }
+}

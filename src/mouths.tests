@@ -1,0 +1,41 @@
+const example: Str = embed "../example/mouths.txt"
+
+fn shapes_in(text: Str, syllable: Char) -> Shapes {
+  read(text).shapes_of(hangul.split(syllable) else panic("it's a block"))
+}
+
+fn problem_in(text: Str) -> Text {
+  _ = read(text) catch problem { return "{problem.line_number else 0}: {problem.message}" }
+  "none"
+}
+
+expect shapes_in(example, '관') == Shapes { opening: "K", glide: "U", vowel: "A", ending: "N" }
+expect shapes_in(example, '이') == Shapes { opening: none, glide: none, vowel: "I", ending: none }
+expect shapes_in(example, '잉') == Shapes { opening: none, glide: none, vowel: "I", ending: "K" }
+expect read(example).is_closure("M") and not read(example).is_closure("N")
+expect read(example).substitutes_for("EO") == ["O", "A"]
+expect read(example).substitutes_for("A").is_empty()
+
+test "the example has every letter" { expect read(example).entries.size == 19 + 21 + 27 }
+
+test "a letter that the table lacks is named" {
+  expect shapes_in("closure M\nopening ㅁ = M\nvowel ㅏ = A", '맘') fails MissingLetter {
+    place: :ending,
+    letter: 'ㅁ',
+  }
+}
+
+test "each mistake is reported with its line" {
+  expect problem_in("opening ㅁ = M") == "0: say which shape closes the lips, as in `closure M`"
+  expect problem_in("closure m\nopening ㅁ = M") == "1: no opening or ending has the shape `m`"
+  expect problem_in("final ㅁ = M").starts_with("1: expected `opening`, `vowel`")
+  expect problem_in("opening ㅁ M") == "1: expected `opening LETTER... = SHAPE`"
+  expect problem_in("opening ㅁ = M = N") == "1: expected `opening LETTER... = SHAPE`"
+  expect problem_in("opening ㅏ = A") == "1: `ㅏ` isn't an opening"
+  expect problem_in("ending ㅁ = M N") == "1: an ending takes one shape, or a dash"
+  expect problem_in("vowel ㅏ = -") == "1: a vowel needs a shape"
+  expect problem_in("vowel ㅙ = U A E") == "1: a vowel takes one shape, or a glide and a shape"
+  expect problem_in("vowel ㅏ = A\nvowel ㅏ = E") == "2: the vowel ㅏ is given twice"
+  expect problem_in("substitute A E = I") == "1: expected `substitute SHAPE = SHAPE...`"
+  expect problem_in("substitute A = E\nsubstitute A = I") == "2: `A` already has substitutes"
+}
