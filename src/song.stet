@@ -1,7 +1,7 @@
 // Reads a song: its lines, who sings each, and when each syllable is sung.
 import unicode
 import ./hangul { Block }
-import ./source { Problem, Statement }
+import ./source { Problem, Section, Statement }
 import ./timing { Time }
 
 // `line all` is sung by the whole cast.
@@ -26,24 +26,17 @@ pub fn Line.is_sung_by(self, name: Str) -> Bool {
   @singers.any(singer => singer == name or singer == everyone)
 }
 
-// A `line` statement, and the notes below it.
-data Section { heading: Statement, notes: List<Statement> }
-
 pub fn read(text: Str) -> Song {
-  var length: Time? = none, legato: Time? = none, sections = List<Section>()
+  var length: Time? = none, legato: Time? = none, lyrics = List<Statement>()
   for statement in source.statements(text) {
     match statement.words[0] {
       "length" => read_setting(statement, edit length)
       "legato" => read_setting(statement, edit legato)
-      "line" => sections.push(Section { heading: statement, notes: [] })
-      else => {
-        edit section = sections.last()
-          else fail statement.problem("expected `line SINGER` before the first note")
-        section.notes.push(statement)
-      }
+      else => lyrics.push(statement)
     }
   }
 
+  sections = source.sections(lyrics, "line")
   lines = sections.map(section => read_line(section, legato else default_legato))
   last = lines.max_by(line => line.end())
     else fail Problem { line_number: none, message: "the song has no lines" }
@@ -70,7 +63,7 @@ fn read_line(section: Section, legato: Time) -> Line {
   heading = section.heading
   if heading.words.size == 1 { fail heading.problem("expected `line SINGER`") }
   var syllables = List<Syllable>()
-  for note in section.notes { add_note(edit syllables, note, legato) }
+  for note in section.body { add_note(edit syllables, note, legato) }
   if syllables.is_empty() { fail heading.problem("this line has no notes") }
   Line { singers: copy heading.words[1..], syllables, line_number: heading.line_number }
 }

@@ -43,7 +43,7 @@ test "a short gap is sung through, but only within a line" {
 
 test "each mistake is reported with its line" {
   expect problem_in("# nothing") == "0: the song has no lines"
-  expect problem_in("0 1 가") == "1: expected `line SINGER` before the first note"
+  expect problem_in("0 1 가") == "1: expected `line` before this"
   expect problem_in("line\n0 1 가") == "1: expected `line SINGER`"
   expect problem_in("line a\nline b\n0 1 가") == "1: this line has no notes"
   expect problem_in("line a\n0 가") == "2: expected a note, as in `1.5 2.25 사`"

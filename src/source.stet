@@ -41,6 +41,24 @@ pub fn statements(text: Str) -> List<Statement> {
   found
 }
 
+// A heading, and the statements between it and the next.
+pub data Section { heading: Statement, body: List<Statement> }
+
+// Starts a section at each statement that begins with `keyword`.
+pub fn sections(all: [Statement], keyword: Str) -> List<Section> {
+  var found = List<Section>()
+  for statement in all {
+    if statement.words[0] == keyword {
+      found.push(Section { heading: statement, body: [] })
+    } else {
+      edit section = found.last() else fail statement.problem("expected `{keyword}` before this")
+      section.body.push(statement)
+    }
+  }
+
+  found
+}
+
 expect statements("\u{feff}a  b#1 # c\r\n\n# d\n\t\u{1112}\u{1161}\u{11ab}\u{3000}e") == [
   Statement { line_number: 1, words: ["a", "b#1"] },
   Statement { line_number: 4, words: ["한", "e"] },

@@ -1,0 +1,50 @@
+const example_cast: Str = embed "../example/cast.txt"
+const example_table: Str = embed "../example/mouths.txt"
+
+// Lists what a character shows for each of the shapes, with a dash for nothing.
+fn shown(character: Character, shapes: Str) -> Text {
+  table = mouths.read(example_table)
+  shapes.words()
+    .map(shape => if character.drawing_for(shape, table) is some(at) {
+      character.drawings[at]
+    } else {
+      "-"
+    })
+    .join(" ")
+}
+
+fn problem_in(text: Str) -> Text {
+  _ = read(text) catch problem { return "{problem.line_number else 0}: {problem.message}" }
+  "none"
+}
+
+test "a shape is shown by its own drawing, or else by the first substitute that has one" {
+  [mina, joon, bori] = read(example_cast) else panic("there are three")
+  expect shown(mina, "M A EO E U N") == "M A EO E U N"
+  expect shown(joon, "M A EO E U N") == "M A O I O -"
+  expect shown(bori, "M A EO E U N") == "shut open round open round -"
+  expect bori.drawings[bori.rest] == "shut"
+}
+
+test "`show` comes before a drawing of the same name" {
+  expect shown(read("character 미나\nshow A = O\nrest A\nshapes A\nshapes O")[0], "A") == "O"
+}
+
+test "each mistake is reported with its line" {
+  expect problem_in("") == "0: the cast is empty"
+  expect problem_in("shapes A") == "1: expected `character` before this"
+  expect problem_in("character a b") == "1: expected `character NAME`"
+  expect problem_in("character all") == "1: `all` means the whole cast"
+  expect problem_in("character ../a") == "1: a name can only have letters, digits, - and _"
+  expect problem_in("character a\nshapes A") == "1: a needs a resting shape, as in `rest idle`"
+  expect problem_in("character a\nrest X") == "2: `X` isn't among this character's `shapes`"
+
+  start = "character a\nshapes X\nrest X\n"
+  expect problem_in("{start}rest X") == "4: `rest` is given twice"
+  expect problem_in("{start}mouth X").starts_with("4: expected `character`, `shapes`")
+  expect problem_in("{start}show A = Y") == "4: `Y` isn't among this character's `shapes`"
+  expect problem_in("{start}show A = X X") == "4: expected `show SHAPE... = SHAPE`"
+  expect problem_in("{start}show A A = X") == "4: `A` is shown twice"
+  expect problem_in("{start}character A\nshapes X\nrest X")
+    == "4: there's already a character called `A`"
+}
