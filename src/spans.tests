@@ -1,0 +1,23 @@
+// Places a line at one frame a second, so that its times read as frames.
+fn placed(notes: Str, needs: [Size]) -> Text {
+  line = song.read("line a\n{notes}").lines[0]
+  spans = place(line, needs, Rate { frames: 1, seconds: 1 })
+  spans.map(span => "{span.start}-{span.end}").join(" ")
+}
+
+test "a syllable with enough frames keeps the nearest ones" {
+  expect placed("0.4 2.5 마\n2.5 4.6 마\n7 9 마", [2, 2, 2]) == "0-3 3-5 7-9"
+}
+
+test "a short syllable borrows from the one before it, and then from the one after" {
+  expect placed("0 5 아\n5 6 마\n6 9 아", [1, 2, 1]) == "0-4 4-6 6-9"
+  expect placed("0 1 아\n1 2 마\n2 9 아", [1, 2, 1]) == "0-1 1-3 3-9"
+}
+
+test "a syllable that falls between two frames borrows no more than one from each side" {
+  expect placed("0 5 아\n5 5.2 밤\n5.2 9 아", [1, 3, 1]) == "0-4 4-6 6-9"
+}
+
+test "nothing is borrowed from a pause, or from a syllable that needs its frames" {
+  expect placed("0 4 아\n5 6 마\n6 8 마", [1, 2, 2]) == "0-4 5-6 6-8"
+}
