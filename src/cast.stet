@@ -26,6 +26,11 @@ pub fn Character.drawing_for(self, shape: Str, table: Table) -> Drawing? {
   none
 }
 
+// Returns the drawings in which the character's lips meet.
+pub fn Character.closed_drawings(self, table: Table) -> List<Drawing> {
+  table.closures.filter_map(shape => @drawing_for(shape, table))
+}
+
 fn Character.own_drawing(self, shape: Str) -> Drawing? {
   if @shown_as.get(shape) is some(name) { @drawings.find(name) } else { @drawings.find(shape) }
 }

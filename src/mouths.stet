@@ -7,7 +7,7 @@ data Entry { glide: Text?, main: Text? }
 
 pub type Table {
   entries: Map<(Place, Char), Entry> = Map(),
-  closures: Set<Text> = Set(),
+  pub readonly closures: Set<Text> = Set(),
   substitutes: Map<Text, List<Text>> = Map(),
 }
 

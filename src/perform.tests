@@ -1,0 +1,73 @@
+const example_table: Str = embed "../example/mouths.txt"
+const example_rules: Str = embed "../example/rules.txt"
+
+const duet = """
+  character a
+  shapes . M N S K A E O U I
+  rest .
+  character b
+  shapes . x o
+  rest .
+  show M = x
+  show A I O = o
+  """
+
+// Returns each singer's frames, as a letter for each. Times in the lyrics are also frames.
+fn performed(lyrics: Str, table: Str = example_table) -> List<Text> {
+  style = Style {
+    table: mouths.read(table),
+    rules: carry.read(example_rules),
+    rate: Rate { frames: 1, seconds: 1 },
+    hold: 2,
+  }
+
+  by_cast(song.read(lyrics), cast.read(duet), style).map(performance => {
+    performance.frames.map(drawing => performance.character.drawings[drawing]).join("")
+  })
+}
+
+fn problem_in(lyrics: Str, table: Str = example_table) -> Text {
+  _ = performed(lyrics, table) catch problem {
+    return "{problem.line_number else 0}: {problem.message}"
+  }
+
+  "none"
+}
+
+test "each character sings the same line with their own drawings" {
+  expect performed("length 16\nline all\n1 7 사\n7 14 람")
+    == [".SSAAAANNAAAMM..", ".oooooooooooxx.."]
+}
+
+test "a mouth rests in pauses, and during someone else's line" {
+  expect performed("line a\n0 2 아\n3 5 오\nline b\n5 8 아\nline a\n8 9 이")
+    == ["AA.OO...I", ".....ooo."]
+}
+
+test "different singers' lines may overlap" {
+  expect performed("line a\n0 4 아\nline b\n2 6 오") == ["AAAA..", "..oooo"]
+}
+
+test "a carried ending opens the next note, but stays in its own line" {
+  expect performed("line a\n0 6 삶\n6 10 이")[0] == "SSAANNMMII"
+  expect performed("line a\n0 6 삶\nline a\n6 10 이")[0] == "SSAAMMIIII"
+}
+
+test "a fast passage keeps closures and vowels" {
+  expect performed("line a\n0 12 사랑합니다만")[0] == "AAAAAMIIAAMA"
+  expect performed("line a\n0 4 마마마마")[0] == "MAMA"
+}
+
+test "a closure that falls between two frames is still shown" {
+  expect performed("line a\n0 5 이\n5 5.2 바\n5.2 10 오")[0] == "IIIIMAOOOO"
+}
+
+test "each mistake is reported with its line" {
+  expect problem_in("line a c\n0 1 아") == "1: `c` isn't in the cast"
+  expect problem_in("line a\n0 2 아\nline all\n1 3 오")
+    == "3: a is still singing another line when this one starts"
+  expect problem_in("line a\n0 1 마", "closure M\nopening ㅁ = M")
+    == "2: the mouth table lacks the vowel ㅏ, which 마 needs"
+  expect problem_in("line all\n0 1 마", "closure M\nopening ㅁ = M\nvowel ㅏ = E")
+    == "2: b has nothing to show for `E`, which 마 needs"
+}
