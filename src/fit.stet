@@ -4,7 +4,7 @@
 import ./timing { Frame }
 
 // The fewest frames for which a minor shape is worth showing. Any fewer would be a flicker.
-pub type Hold = Frame where it >= 1
+pub type Hold = Int where it >= 1
 
 pub type Consonant = absent | minor | closure
 
@@ -82,7 +82,7 @@ pub fn share(sounds: Sounds, frames: Frame, hold: Hold, lips_are_closed: Bool) -
 
 // Takes one hold from the vowel's frames, if that leaves it a hold of its own.
 fn take_hold(edit vowel: Int, hold: Hold) -> Frame {
-  if vowel < 2 * hold { return 0 }
+  if vowel / 2 < hold { return 0 }
   vowel -= hold
   hold
 }

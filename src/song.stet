@@ -12,9 +12,10 @@ pub data Syllable { block: Block, start: Time, end: Time, line_number: Size } wh
 
 // The syllables are in order, and don't overlap.
 pub data Line { singers: List<Text>, syllables: List<Syllable>, line_number: Size }
-  where syllables.size > 0, every syllable in syllables {
-    syllables[0].start <= syllable.start and syllable.end <= syllables[syllables.size - 1].end
-  }
+  where syllables.size > 0,
+    every syllable in syllables {
+      syllables[0].start <= syllable.start and syllable.end <= syllables[syllables.size - 1].end
+    }
 
 // The lines are in order of their starts, and end by `length`. They may overlap, as a harmony does.
 pub data Song { length: Time, lines: List<Line> }

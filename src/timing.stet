@@ -76,6 +76,12 @@ pub Rate is Shown {
   }
 }
 
+pub Rate is FromText {
+  misfit = "must be from 1 to 1,000 frames a second, such as 24, 29.97 or 30000/1001"
+
+  fn read(text: Str) -> Rate? { read_rate(text) }
+}
+
 // Returns the frame whose start is nearest to `time`. A tie goes to the later one.
 pub fn Rate.frame_at(self, time: Time) -> Frame {
   // It's never more than half a frame out, however late in the song.
