@@ -8,7 +8,8 @@ import ./cues
 import ./fit { Hold }
 import ./mouths
 import ./perform { Performance, Style }
-import ./song
+import ./review { Review }
+import ./song { Song }
 import ./source { Problem }
 import ./timing { Rate }
 
@@ -46,6 +47,7 @@ fn main() -> u8 {
 fn run(options: Options) {
   // Nothing is saved until every singer's frames have been worked out.
   claim before io.save_with(_, _, _) { perform.by_cast returned _ }
+  claim before io.save(_, _, _) { perform.by_cast returned _ }
 
   lyrics = load(options.song, text => song.read(text))
   characters = load(options.cast, text => cast.read(text))
@@ -64,8 +66,12 @@ fn run(options: Options) {
     fail mistake_in(options.song, problem)
   }
 
-  save(performances, options) catch io.Error(e) {
+  save(performances, lyrics, style, options) catch io.Error(e) {
     fail Failure { fault: :not_saved, message: "not every file was saved: {e.unquoted()}" }
+  }
+
+  for performance in performances {
+    Console.print("{performance.character.name}: {Review(performance, style).summary()}")
   }
 }
 
@@ -82,22 +88,28 @@ fn mistake_in(file: cli.File, problem: Problem) -> Failure {
   Failure { fault: :mistake, message: "{file.text()}{line}: {problem.message}" }
 }
 
-fn save(performances: [Performance], options: Options) {
+fn save(performances: [Performance], lyrics: Song, style: Style, options: Options) {
   folder = options.out.path()
   for performance in performances {
-    refuse_to_replace_input(cue_path(folder, performance), options)
+    refuse_to_replace_input(cues_path(folder, performance), options)
+    refuse_to_replace_input(review_path(folder, performance), options)
   }
 
   // With the lock, two runs at once can't leave some singers from one and some from the other.
   io.make_folders(folder)
   _lock = io.lock("{folder}/")
   for performance in performances {
-    io.save_with(cue_path(folder, performance), add => cues.write(performance, options.fps, add))
+    io.save_with(cues_path(folder, performance), add => cues.write(performance, style.rate, add))
+    io.save(review_path(folder, performance), Review(performance, style).sheet(lyrics))
   }
 }
 
-fn cue_path(folder: Path, performance: Performance) -> Path {
+fn cues_path(folder: Path, performance: Performance) -> Path {
   "{folder}/{performance.character.name}.cues.csv"
+}
+
+fn review_path(folder: Path, performance: Performance) -> Path {
+  "{folder}/{performance.character.name}.review.txt"
 }
 
 fn refuse_to_replace_input(output: Path, options: Options) {

@@ -42,6 +42,17 @@ test "each singer gets a cue file with a row for every frame" with scenarios {
   })
 }
 
+test "each singer gets a review sheet, whose summary is printed" with scenarios {
+  with_tool(() => {
+    mina = "6 frames, 2 syllables, 1 simplified, 1 to check"
+    joon = "6 frames, 1 syllable, 0 simplified, 0 to check"
+    expect run_command("{inputs} -o out --fps 4")
+      == CommandResult { stdout: "mina: {mina}\n준: {joon}\n" }
+    expect scenarios.holds(read_file("out/mina.review.txt"), "for mina\n{mina}\n")
+    expect scenarios.holds(read_file("out/준.review.txt"), "for 준\n{joon}\n")
+  })
+}
+
 fn shapes_in(path: Str) -> Text {
   rows = (read_file(path) else panic("it was saved")).lines()
   rows[1..]
@@ -94,10 +105,11 @@ test "a wrong option or an input that can't be read exits with 2" with scenarios
 
 test "an input is never replaced" with scenarios {
   with_tool(() => {
-    write_file("mina.cues.csv", lyrics)
-    expect run_command("mina.cues.csv --mouths mouths --cast cast -o .")
-      == refusal(2, "mina.cues.csv would be replaced by the output")
-    expect read_file("mina.cues.csv") == lyrics
+    name = each("mina.cues.csv", "준.review.txt")
+    write_file(name, lyrics)
+    expect run_command("{name} --mouths mouths --cast cast -o .")
+      == refusal(2, "{name} would be replaced by the output")
+    expect read_file(name) == lyrics
   })
 }
 

@@ -9,6 +9,7 @@ example="$(dirname "$0")/../example"
 # Twelve seconds at 24 frames a second, and a header.
 for singer in mina joon bori; do
   test "$(wc -l < "cues/$singer.cues.csv")" -eq 289
+  grep -qx "Review sheet for $singer" "cues/$singer.review.txt"
 done
 
 # Mina closes her lips for 밤 while the others rest.

@@ -1,0 +1,67 @@
+import ./carry
+import ./mouths
+
+const example_table: Str = embed "../example/mouths.txt"
+const example_rules: Str = embed "../example/rules.txt"
+const duet = "character a\nshapes . M S A I O\nrest .\ncharacter b\nshapes . O\nrest ."
+
+// Returns the first singer's sheet. Times in the lyrics are also frames.
+fn sheet_for(lyrics: Str) -> Text {
+  style = Style {
+    table: mouths.read(example_table),
+    rules: carry.read(example_rules),
+    rate: Rate { frames: 1, seconds: 1 },
+    hold: 2,
+  }
+
+  whole_song = song.read(lyrics)
+  performances = perform.by_cast(whole_song, cast.read(duet), style)
+  Review(performances[0], style).sheet(whole_song)
+}
+
+test "a sheet shows substitutes, carried endings, dropped shapes and other singers' lines" {
+  expect sheet_for("line a\n0 6 밤\n6 10 에\n10 13 산\nline b\n13 15 오") == """
+    Review sheet for a
+    15 frames, 3 syllables, 1 simplified, 0 to check
+    Frames a second: 1. Hold: 2.
+
+    E is shown as I.
+    N is left out.
+
+    0.000-13.000 s, frames 0-12, sung by a: 밤에산
+      frames  written  sung  letters   shapes   remarks
+      0-5     밤       바    ㅂ ㅏ     M:2 A:4
+      6-9     에       메    ㅁ ㅔ     M:2 I:2
+      10-12   산       산    ㅅ ㅏ ㄴ  A:3      dropped S
+
+    13.000-15.000 s, frames 13-14, sung by b: 오
+
+    """
+}
+
+test "a lost closure or vowel is marked, but a shared closure isn't" {
+  expect sheet_for("line a\n0 2 마마\n2 2.2 바\n2.2 4 밤\n6 7 아").ends_with("""
+    5 syllables, 4 simplified, 3 to check
+    Frames a second: 1. Hold: 2.
+
+    0.000-7.000 s, frames 0-6, sung by a: 마마바밤아
+      frames  written  sung  letters   shapes   remarks
+      0       마       마    ㅁ ㅏ     M:1      CHECK: no frame for the vowel
+      1       마       마    ㅁ ㅏ     A:1      closure shared with the frame beside it
+      none    바       바    ㅂ ㅏ              CHECK: no frame for a closure; CHECK: no frame for the vowel
+      2-3     밤       밤    ㅂ ㅏ ㅁ  M:1 A:1  CHECK: no frame for a closure
+      6       아       아    ㅇ ㅏ     A:1
+
+    """)
+}
+
+test "a borrowed frame is pointed out" {
+  sheet = sheet_for("line a\n0 4 와\n4 5 밤\n5 9 사")
+  expect sheet.contains("A:3          dropped U\n")
+  expect sheet.contains("M:1 A:1 M:1  starts a frame early\n")
+  expect sheet.contains("starts a frame late; dropped S\n")
+}
+
+test "a character with no lines still gets a sheet" {
+  expect sheet_for("line b\n0 1 오").contains("1 frame, 0 syllables, 0 simplified, 0 to check")
+}
