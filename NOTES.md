@@ -6,7 +6,7 @@ SPEC.md is a brief, so these were decided without the owner.
 - **Which file formats do the agency's tools need?** None is named. The inputs are plain text, the
   cue file is CSV with frames counted from 0, and the review sheet is plain text.
 - **May a syllable leave its note's frames to save a closure or a vowel?** By one frame at each end,
-  and only by taking it from a syllable of the same line that it runs into.
+  and only by taking it from a syllable beside it in the same line.
 - **Which wins a single frame, the closure or the vowel?** The closure, unless the lips were closed
   on the frame before. Otherwise a fast 마마마마 would never open the mouth.
 - **What about English words in the lyrics?** They're refused, and have to be respelled in Hangul.
@@ -16,7 +16,28 @@ SPEC.md is a brief, so these were decided without the owner.
 ## Rules that always hold
 1. Every frame of the song has exactly one shape, and my character owns it.
 2. Timing never drifts: the last syllable is as close to its note as the first.
-3. A syllable never loses a lip closure or its main vowel to make room for another shape.
+3. A syllable never loses a lip closure or its main vowel to make room for one of its other
+   consonants or its glide.
 4. My singer's mouth rests whenever they aren't singing, whoever else is.
 5. An ending is carried only as my rules say, and never across a pause or into another line.
 6. A mistake in my files is reported, and leaves the cue files that I had as they were.
+
+## Other rules
+- A time is read to the microsecond. One that's halfway between two frames goes to the later one,
+  and the song's length is rounded in the same way.
+- 23.976, 23.98, 29.97, 47.952, 47.95, 59.94 and 119.88 mean television's exact rates, in 1,001ths.
+- Lines may be listed in any order, and different singers' lines may overlap. One singer's may not.
+- Punctuation, symbols and spaces in a lyric are ignored, so endings are carried between words too.
+- Each pair of syllables gets at most one rule, which is chosen by the letters as they're written.
+- A character's `show` comes first, then a drawing of the same name, then each substitute in turn. A
+  substitute's own substitutes aren't tried.
+- If a character has nothing for a closure or a main vowel that they sing, that's a mistake. Any
+  other shape is left out, and the review sheet says so.
+- A glide or a consonant that would look just like the next shape toward the vowel takes no frames,
+  unless it's a closure.
+- The mouth table only needs the letters that are sung, but it has to name a closure.
+- A character's name has only letters, digits, - and _, isn't `all`, and differs from the others by
+  more than case. A character with no lines still gets both files.
+- Only the first mistake is reported.
+- Each file is replaced whole or not at all, but a failed save can leave some singers' old files.
+  Other files in the folder are left alone, including those of a character who has left the cast.
