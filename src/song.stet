@@ -26,6 +26,8 @@ pub fn Line.start(self) -> Time { @syllables[0].start }
 pub fn Line.end(self) -> Time { @syllables[@syllables.size - 1].end }
 
 pub fn Line.is_sung_by(self, name: Str) -> Bool {
+  claim result == (@singers.has(name) or @singers.has("all"))
+
   @singers.any(singer => singer == name or singer == everyone)
 }
 
