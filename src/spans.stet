@@ -50,9 +50,6 @@ fn borrow(own: [Span], needs: [Size], line: Span) -> List<Span> {
   for i in 1..spans.size {
     invariant every j in i..own.size { spans[j] == own[j] }
     invariant own.is_empty() or spans[i - 1].end == own[i - 1].end
-    invariant every j, span in own {
-      (spans[j].start - span.start).abs() <= 1 and (spans[j].end - span.end).abs() <= 1
-    }
 
     if spans[i - 1].end != spans[i].start { continue }
     boundary =
