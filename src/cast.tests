@@ -30,6 +30,12 @@ test "`show` comes before a drawing of the same name" {
   expect shown(read("character 미나\nshow A = O\nrest A\nshapes A\nshapes O")[0], "A") == "O"
 }
 
+test "the lips meet in whichever drawing shows a closure" {
+  table = mouths.read("{example_table}\nsubstitute M = B")
+  (drawings, closed) = each(("M", [1]), ("B", [1]), ("M shut\nshow M = shut", [2]), ("O", []))
+  expect read("character a\nrest A\nshapes A {drawings}")[0].closed_drawings(table) == closed
+}
+
 test "each mistake is reported with its line" {
   expect problem_in("") == "0: the cast is empty"
   expect problem_in("shapes A") == "1: expected `character` before this"

@@ -13,7 +13,7 @@ const duet = """
   """
 
 // Returns each singer's frames, as a letter for each. Times in the lyrics are also frames.
-fn performed(lyrics: Str, table: Str = example_table) -> List<Text> {
+fn performed(lyrics: Str, table: Str = example_table, characters: Str = duet) -> List<Text> {
   style = Style {
     table: mouths.read(table),
     rules: carry.read(example_rules),
@@ -21,7 +21,7 @@ fn performed(lyrics: Str, table: Str = example_table) -> List<Text> {
     hold: 2,
   }
 
-  by_cast(song.read(lyrics), cast.read(duet), style).map(performance => {
+  by_cast(song.read(lyrics), cast.read(characters), style).map(performance => {
     performance.frames.map(drawing => performance.character.drawings[drawing]).join("")
   })
 }
@@ -56,6 +56,20 @@ test "a carried ending opens the next note, but stays in its own line" {
 test "a fast passage keeps closures and vowels" {
   expect performed("line a\n0 12 사랑합니다만")[0] == "AAAAAMIIAAMA"
   expect performed("line a\n0 4 마마마마")[0] == "MAMA"
+}
+
+test "a closure counts as closed lips whatever the character calls it" {
+  expect performed("line all\n0 4 마마마마") == ["MAMA", "xoxo"]
+}
+
+test "lips that the line before left closed open for a lone frame" {
+  expect performed("line all\n0 4 암\nline all\n4 5 마") == ["AAMMA", "ooxxo"]
+  expect performed("line all\n0 4 아\nline all\n4 5 마") == ["AAAAM", "oooox"]
+}
+
+test "a mouth that rests shut opens for a lone frame" {
+  mascot = "character a\nshapes M A\nrest M"
+  expect performed("length 3\nline a\n1 2 마", characters: mascot) == ["MAM"]
 }
 
 test "a closure that falls between two frames is still shown" {

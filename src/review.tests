@@ -6,7 +6,7 @@ const example_rules: Str = embed "../example/rules.txt"
 const duet = "character a\nshapes . M S A I O\nrest .\ncharacter b\nshapes . O\nrest ."
 
 // Returns the first singer's sheet. Times in the lyrics are also frames.
-fn sheet_for(lyrics: Str) -> Text {
+fn sheet_for(lyrics: Str, characters: Str = duet) -> Text {
   style = Style {
     table: mouths.read(example_table),
     rules: carry.read(example_rules),
@@ -15,7 +15,7 @@ fn sheet_for(lyrics: Str) -> Text {
   }
 
   whole_song = song.read(lyrics)
-  performances = perform.by_cast(whole_song, cast.read(duet), style)
+  performances = perform.by_cast(whole_song, cast.read(characters), style)
   Review(performances[0], style).sheet(whole_song)
 }
 
@@ -53,6 +53,12 @@ test "a lost closure or vowel is marked, but a shared closure isn't" {
       6       아       아    ㅇ ㅏ     A:1
 
     """)
+}
+
+test "a closure is shared with a drawing of another name, and with the line before" {
+  mascot = "character a\nshapes . x A\nrest .\nshow M = x"
+  sheet = sheet_for("line a\n0 4 암\nline a\n4 5 마", mascot)
+  expect sheet.ends_with("A:1     closure shared with the frame beside it\n")
 }
 
 test "a borrowed frame is pointed out" {
