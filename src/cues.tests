@@ -63,12 +63,19 @@ fn timed(notes: [Note]) -> List<Timed> {
   all
 }
 
+fn as_seconds(milliseconds: Int) -> Text {
+  "{milliseconds / 1000}.{(milliseconds % 1000).zero_pad(3)}"
+}
+
+fn frame_start(frame: Int, speed: Speed) -> Text {
+  as_seconds((2000 * frame * speed.seconds + speed.frames) / (2 * speed.frames))
+}
+
 fn song_text(notes: [Timed]) -> Text {
   var text = "legato 0\n"
   for i, note in notes {
     if i == 0 or notes[i - 1].singer != note.singer { text += "line {note.singer.name}\n" }
-    for time in [note.start, note.end] { text += "{time / 1000}.{(time % 1000).zero_pad(3)} " }
-    text += "{note.lyric.text}\n"
+    text += "{as_seconds(note.start)} {as_seconds(note.end)} {note.lyric.text}\n"
   }
 
   text
@@ -84,7 +91,7 @@ fn cued(notes: [Timed], singer: Singer, speed: Speed, hold: SmallHold) -> Text {
 
   var shapes = ""
   for frame, row in csv.rows(file.utf8_lossy(), ',')[1..] {
-    expect row[0] == "{frame}" and row[2].size == 1
+    expect row[0] == "{frame}" and row[1] == frame_start(frame, speed) and row[2].size == 1
     shapes += row[2]
   }
 

@@ -37,9 +37,15 @@ pub fn read_time(text: Str) -> Time? {
   Time.of(i128(try minutes.parse_digits(10)) * 60 * second + within_minute)
 }
 
+pub fn nearest_millisecond(microseconds: Size) -> Size {
+  claim -500 < result * 1000 - microseconds <= 500
+
+  (microseconds + 500) / 1000
+}
+
 // Returns the time in seconds, to the nearest thousandth.
 pub fn seconds_text(microseconds: Size) -> Text {
-  milliseconds = (microseconds + 500) / 1000
+  milliseconds = nearest_millisecond(microseconds)
   "{milliseconds / 1000}.{(milliseconds % 1000).zero_pad(3)}"
 }
 
@@ -91,7 +97,16 @@ pub fn Rate.frame_at(self, time: Time) -> Frame {
 }
 
 // Returns when a frame starts, in microseconds.
-pub fn Rate.start_of(self, frame: Frame) -> Size { Size(i128(frame) * @seconds * second / @frames) }
+pub fn Rate.start_of(self, frame: Frame) -> Size {
+  claim is_start_of(frame, result, self)
+
+  Size(i128(frame) * @seconds * second / @frames)
+}
+
+// Whether the frame starts within this microsecond.
+pub spec fn is_start_of(frame: Int, microseconds: Int, rate: Rate) -> Bool {
+  microseconds * rate.frames <= frame * rate.seconds * 1_000_000 < (microseconds + 1) * rate.frames
+}
 
 pub proof fn frames_keep_their_order(rate: Rate, earlier: Time, later: Time) {
   require earlier <= later

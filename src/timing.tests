@@ -29,3 +29,4 @@ expect television.frame_at(10_010 * second) == 300_000
 
 expect seconds_text(film.start_of(1)) == "0.042"
 expect seconds_text(television.start_of(300_000)) == "10010.000"
+expect seconds_text(film.start_of(24 * 86_400 - 1)) == "86399.958"

@@ -25,4 +25,10 @@ awk -F, '
   END { if (sung != 20000 || NR - 1 != 323676) { print sung " notes, " NR " rows"; exit 1 } }
 ' cues/mina.cues.csv
 
+# Every row's time is within half a millisecond of its frame.
+awk -F, 'NR > 1 {
+  error = $2 - (NR - 2) * 1001 / 30000
+  if ($1 != NR - 2 || error > 0.000501 || error < -0.000501) { print "row " NR " is " $0; exit 1 }
+}' cues/mina.cues.csv
+
 test "$(cut -d, -f3 cues/bori.cues.csv | sort -u | tr '\n' ' ')" = "shape shut "
