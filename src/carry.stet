@@ -47,11 +47,36 @@ fn Rules.outcome(self, first: Syllable, next: Syllable) -> Outcome? {
   @outcomes.get(Join { ..join, vowel: next.block.vowel }) else @outcomes.get(join)
 }
 
+// The rule for where syllable `i` meets the next, chosen by the letters as they're written.
+spec fn Rules.rule_after(self, line: [Syllable], i: Int) -> Outcome? {
+  if i < 0 or i + 1 >= line.size or line[i].end != line[i + 1].start { return none }
+  ending = try line[i].block.ending
+  next = line[i + 1].block
+  for_vowel = Join { ending, opening: next.opening, vowel: next.vowel }
+  for_any = Join { ending, opening: next.opening, vowel: none }
+  @outcomes.get(if @outcomes.has(for_vowel) { for_vowel } else { for_any })
+}
+
+// Syllable `i` of a line, as the rules say to sing it.
+pub spec fn Rules.as_sung(self, line: [Syllable], i: Int) -> Block {
+  require 0 <= i < line.size
+
+  written = line[i].block
+  Block {
+    opening: if @rule_after(line, i - 1) is some(rule) { rule.opening } else { written.opening },
+    vowel: written.vowel,
+    ending: if @rule_after(line, i) is some(rule) { rule.ending } else { written.ending },
+  }
+}
+
 // Returns each syllable of a line as it's sung.
 pub fn Rules.apply(self, line: [Syllable]) -> List<Block> {
   // No syllable is lost, and no vowel changes.
   claim result.size == line.size
   claim every i, syllable in line { result[i].vowel == syllable.block.vowel }
+
+  // Every rule that applies is followed, and nothing else changes.
+  claim every i in 0..line.size { result[i] == @as_sung(line, i) }
 
   // Nothing is carried across a pause, or over either end of the line.
   claim every i, syllable in line {

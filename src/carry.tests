@@ -35,6 +35,15 @@ test "a rule's outcome doesn't set off another rule" {
   expect sung("ㅂ ㄴ = ㅁ ㄴ\nㅁ ㄴ = - ㅁ", "0 1 입는") == "임는"
 }
 
+test "a rule for the vowel wins, wherever it's listed" {
+  rules = each("ㅌ ㅇ = - ㅌ\nㅌ 이 = - ㅊ", "ㅌ 이 = - ㅊ\nㅌ ㅇ = - ㅌ")
+  expect sung(rules, "0 1 같이같아") == "가치가타"
+}
+
+test "one syllable can take an ending and pass on its own" {
+  expect sung(standard, "0 1 앉았어") == "안자써"
+}
+
 test "an ending crosses a short gap, but not a pause" {
   expect sung(standard, "0 0.95 밤\n1 2 에") == "바메"
   expect sung(standard, "0 0.5 밤\n1 2 에") == "밤에"
