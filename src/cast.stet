@@ -14,9 +14,28 @@ pub data Character {
   shown_as: Map<Text, Text>,  // From a shape in the table to one of `drawings`.
 } where rest < drawings.size
 
+// The drawing that `show` names for a shape, or else the one of the same name.
+spec fn Character.named_drawing(self, shape: Str) -> Drawing? {
+  @drawings.find(@shown_as.get(shape) else shape)
+}
+
+// The drawing for the shape itself, or else for the first of its substitutes that has one.
+pub spec fn Character.best_drawing(self, shape: Str, table: Table) -> Drawing? {
+  if @named_drawing(shape) is some(drawing) { return drawing }
+  substitutes = table.listed_substitutes(shape)
+  first = try substitutes.find_where(substitute => @named_drawing(substitute) is not none)
+  @named_drawing(substitutes[first])
+}
+
+// Whether a drawing is the one that shows a closure, whatever it's called.
+pub spec fn Character.lips_meet_in(self, drawing: Drawing, table: Table) -> Bool {
+  any shape in table.closures { @best_drawing(shape, table) == drawing }
+}
+
 // Returns none if the character has nothing for the shape, or for any of its substitutes.
 pub fn Character.drawing_for(self, shape: Str, table: Table) -> Drawing? {
   claim if result is some(drawing) { drawing < @drawings.size }
+  claim result == @best_drawing(shape, table)
 
   if @own_drawing(shape) is some(drawing) { return drawing }
   for substitute in table.substitutes_for(shape) {
@@ -28,6 +47,8 @@ pub fn Character.drawing_for(self, shape: Str, table: Table) -> Drawing? {
 
 // Returns the drawings in which the character's lips meet.
 pub fn Character.closed_drawings(self, table: Table) -> List<Drawing> {
+  claim every drawing: Drawing { result.has(drawing) == @lips_meet_in(drawing, table) }
+
   table.closures.filter_map(shape => @drawing_for(shape, table))
 }
 

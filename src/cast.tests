@@ -30,6 +30,11 @@ test "`show` comes before a drawing of the same name" {
   expect shown(read("character 미나\nshow A = O\nrest A\nshapes A\nshapes O")[0], "A") == "O"
 }
 
+test "the first substitute wins, and its own substitutes aren't tried" {
+  character = read("character a\nshapes A O\nrest A")[0]
+  expect shown(character, "EO EU") == "O -"
+}
+
 test "the lips meet in whichever drawing shows a closure" {
   table = mouths.read("{example_table}\nsubstitute M = B")
   (drawings, closed) = each(("M", [1]), ("B", [1]), ("M shut\nshow M = shut", [2]), ("O", []))

@@ -32,8 +32,16 @@ fn Table.entry(self, place: Place, letter: Char) -> Entry {
 
 pub fn Table.is_closure(self, shape: Str) -> Bool { @closures.has(shape) }
 
+pub spec fn Table.listed_substitutes(self, shape: Str) -> [Text] {
+  if @substitutes.has(shape) { @substitutes[shape] } else { [] }
+}
+
 // Returns what may stand in for a shape, best first.
-pub fn Table.substitutes_for(self, shape: Str) -> List<Text> { @substitutes.get(shape) else [] }
+pub fn Table.substitutes_for(self, shape: Str) -> List<Text> {
+  claim result == @listed_substitutes(shape)
+
+  @substitutes.get(shape) else []
+}
 
 pub fn read(text: Str) -> Table {
   var mouths = Table {}, closure_lines = List<Statement>()
