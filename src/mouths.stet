@@ -16,7 +16,18 @@ pub data Shapes { opening: Text?, glide: Text?, vowel: Text, ending: Text? }
 
 pub data MissingLetter { place: Place, letter: Char }
 
+// What the table lists for a block's letters, or none if it lacks one of them.
+pub spec fn Table.listed_shapes(self, block: Block) -> Shapes? {
+  opening = try @entries.get((:opening, block.opening))
+  vowel = try @entries.get((:vowel, block.vowel))
+  shapes = Shapes { opening: opening.main, glide: vowel.glide, vowel: try vowel.main, ending: none }
+  letter = block.ending else return shapes
+  Shapes { ..shapes, ending: (try @entries.get((:ending, letter))).main }
+}
+
 pub fn Table.shapes_of(self, block: Block) -> Shapes {
+  claim if succeeds { @listed_shapes(block) == result } else { @listed_shapes(block) is none }
+
   vowel = @entry(:vowel, block.vowel)
   Shapes {
     opening: @entry(:opening, block.opening).main,

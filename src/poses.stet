@@ -21,8 +21,45 @@ pub spec fn are_owned_by(poses: Poses, character: Character) -> Bool {
     and (poses.ending is not some(ending) or ending.drawing < count)
 }
 
+// Whether the character has a drawing for the main vowel and for each closure.
+pub spec fn can_show(shapes: Shapes, character: Character, table: Table) -> Bool {
+  character.best_drawing(shapes.vowel, table) is not none
+    and can_show_consonant(shapes.opening, character, table)
+    and can_show_consonant(shapes.ending, character, table)
+}
+
+spec fn can_show_consonant(wanted: Text?, character: Character, table: Table) -> Bool {
+  shape = wanted else return true
+  not table.closures.has(shape) or character.best_drawing(shape, table) is not none
+}
+
+// Whether each pose is the character's drawing for its shape, and none is left out without reason.
+pub spec fn Poses.stand_for(self, shapes: Shapes, character: Character, table: Table) -> Bool {
+  glide = if shapes.glide is some(shape) { character.best_drawing(shape, table) } else { none }
+  character.best_drawing(shapes.vowel, table) == @vowel
+    and @glide == (if glide == @vowel { none } else { glide })
+    and stands_for(@opening, shapes.opening, @glide else @vowel, character, table)
+    and stands_for(@ending, shapes.ending, @vowel, character, table)
+}
+
+spec fn stands_for(
+  consonant: Pose?,
+  wanted: Text?,
+  beside: Drawing,
+  character: Character,
+  table: Table,
+) -> Bool {
+  shape = wanted else return consonant is none
+  drawing = character.best_drawing(shape, table)
+  is_closure = table.closures.has(shape)
+  pose = consonant else return not is_closure and (drawing is none or drawing == beside)
+  drawing == pose.drawing and pose.is_closure == is_closure and (is_closure or drawing != beside)
+}
+
 pub fn choose(shapes: Shapes, character: Character, table: Table) -> Poses {
+  claim succeeds == can_show(shapes, character, table)
   claim if succeeds { are_owned_by(result, character) }
+  claim if succeeds { result.stand_for(shapes, character, table) }
 
   // No closure is left out.
   claim if succeeds and shapes.opening is some(shape) and table.is_closure(shape) {
