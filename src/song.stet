@@ -13,6 +13,7 @@ pub data Syllable { block: Block, start: Time, end: Time, line_number: Size } wh
 // The syllables are in order, and don't overlap.
 pub data Line { singers: List<Text>, syllables: List<Syllable>, line_number: Size }
   where syllables.size > 0,
+    every i in 1..syllables.size { syllables[i - 1].end <= syllables[i].start },
     every syllable in syllables {
       syllables[0].start <= syllable.start and syllable.end <= syllables[syllables.size - 1].end
     }

@@ -9,7 +9,30 @@ pub fn Span.size(self) -> Frame { @end - @start }
 
 // Returns the frames that are nearest to a syllable's own times.
 pub fn nearest(syllable: Syllable, rate: Rate) -> Span {
+  claim result.start == rate.frame_at(syllable.start) and result.end == rate.frame_at(syllable.end)
+
   Span { start: rate.frame_at(syllable.start), end: rate.frame_at(syllable.end) }
+}
+
+// Whether one of a line's syllables is being sung at this frame.
+pub spec fn is_sung_at(frame: Int, line: Line, rate: Rate) -> Bool {
+  any syllable in line.syllables {
+    rate.frame_at(syllable.start) <= frame < rate.frame_at(syllable.end)
+  }
+}
+
+pub spec fn covers(spans: [Span], frame: Int) -> Bool {
+  any span in spans { span.start <= frame < span.end }
+}
+
+// Whether a span is within a frame of a syllable's `own` at each end, has lent no frame that the
+// syllable needs, and has borrowed none that it doesn't.
+pub spec fn stays_near(span: Span, own: Span, need: Int) -> Bool {
+  size = span.end - span.start
+  own_size = own.end - own.start
+  (span.start - own.start).abs() <= 1
+    and (span.end - own.end).abs() <= 1
+    and min(need, own_size) <= size <= max(need, own_size)
 }
 
 // `needs` has the number of essential shapes in each syllable.
@@ -23,12 +46,32 @@ pub fn place(line: Line, needs: [Size], rate: Rate) -> List<Span> {
       and (result[i].end - rate.frame_at(syllable.end)).abs() <= 1
   }
 
+  claim every i, syllable in line.syllables {
+    stays_near(result[i], nearest(syllable, rate), needs[i])
+  }
+
   // Nothing is borrowed from outside the line.
   claim every span in result {
     rate.frame_at(line.start()) <= span.start and span.end <= rate.frame_at(line.end())
   }
 
+  // Just the frames that are sung are given out, and none of them twice.
+  claim every frame: Frame { covers(result, frame) == is_sung_at(frame, line, rate) }
+  claim every i in 1..result.size { result[i - 1].end <= result[i].start }
+
   own = line.syllables.map(syllable => nearest(syllable, rate))
+  prove every i, syllable in line.syllables {
+    rate.frame_at(line.start()) <= own[i].start and own[i].end <= rate.frame_at(line.end())
+  } by {
+    timing.frames_keep_their_order(rate, line.start(), syllable.start)
+    timing.frames_keep_their_order(rate, syllable.end, line.end())
+  }
+
+  prove every i in 1..own.size { own[i - 1].end <= own[i].start } by {
+    timing.frames_keep_their_order(rate, line.syllables[i - 1].end, line.syllables[i].start)
+  }
+
+  prove every frame: Frame { covers(own, frame) == is_sung_at(frame, line, rate) }
   borrow(own, needs, Span { start: rate.frame_at(line.start()), end: rate.frame_at(line.end()) })
 }
 
@@ -37,19 +80,29 @@ pub fn place(line: Line, needs: [Size], rate: Rate) -> List<Span> {
 fn borrow(own: [Span], needs: [Size], line: Span) -> List<Span> {
   require needs.size == own.size
   proved require every span in own { line.start <= span.start and span.end <= line.end }
+  proved require every i in 1..own.size { own[i - 1].end <= own[i].start }
   claim result.size == own.size
   claim every span in result { line.start <= span.start and span.end <= line.end }
-  claim every i, span in own {
-    (result[i].start - span.start).abs() <= 1 and (result[i].end - span.end).abs() <= 1
-  }
+  claim every i in 1..result.size { result[i - 1].end <= result[i].start }
+  claim every frame: Frame { covers(result, frame) == covers(own, frame) }
 
   // Lending never costs a syllable one of its own essential shapes.
-  claim every i, span in own { result[i].size() >= min(needs[i], span.size()) }
+  claim every i, span in own { stays_near(result[i], span, needs[i]) }
+
+  // A syllable that's still short has had a frame from each neighbor that has one to spare.
+  claim every i in 1..own.size {
+    spare_before = result[i - 1].size() - needs[i - 1]
+    spare_after = result[i].size() - needs[i]
+    own[i - 1].end != own[i].start
+      or ((spare_before <= 0 or spare_after >= 0 or result[i].start == own[i].start - 1)
+        and (spare_before >= 0 or spare_after <= 0 or result[i].start == own[i].start + 1))
+  }
 
   var spans = copy own
   for i in 1..spans.size {
     invariant every j in i..own.size { spans[j] == own[j] }
     invariant own.is_empty() or spans[i - 1].end == own[i - 1].end
+    invariant every frame: Frame { covers(spans, frame) == covers(own, frame) }
 
     if spans[i - 1].end != spans[i].start { continue }
     boundary =

@@ -18,6 +18,10 @@ test "a syllable that falls between two frames borrows no more than one from eac
   expect placed("0 5 아\n5 5.2 밤\n5.2 9 아", [1, 3, 1]) == "0-4 4-6 6-9"
 }
 
+test "a neighbor with one frame to spare lends it only once" {
+  expect placed("0 1 마\n1 3 아\n3 4 마", [2, 1, 2]) == "0-2 2-3 3-4"
+}
+
 test "nothing is borrowed from a pause, or from a syllable that needs its frames" {
   expect placed("0 4 아\n5 6 마\n6 8 마", [1, 2, 2]) == "0-4 5-6 6-8"
 }
