@@ -94,11 +94,7 @@ fn sing(edit frames: [Drawing], line: Line, character: Character, style: Style) 
   for i, span in spans.place(line, needs, style.rate) {
     plan = plans[i]
     lips_are_closed = span.start > 0 and closed.has(frames[span.start - 1])
-    shares = fit.share(plan.poses.sounds(), span.size(), style.hold, lips_are_closed)
-    for frame in span.start..span.end {
-      frames[frame] = plan.poses.drawing_at(shares, frame - span.start)
-    }
-
+    shares = plan.poses.draw(edit frames[span.start..span.end], style.hold, lips_are_closed)
     fitted.push(Fitted { plan, span, shares })
   }
 

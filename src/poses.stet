@@ -1,6 +1,6 @@
 // One syllable as one character shows it.
 import ./cast { Character, Drawing }
-import ./fit { Consonant, Shares, Sounds }
+import ./fit { Consonant, Hold, Shares, Sounds }
 import ./mouths { Shapes, Table }
 import ./timing { Frame }
 
@@ -101,8 +101,83 @@ fn kind_of(consonant: Pose?) -> Consonant {
   if pose.is_closure { :closure } else { :minor }
 }
 
+spec fn closure_of(consonant: Pose?) -> Drawing? {
+  if consonant is some(pose) and pose.is_closure { pose.drawing } else { none }
+}
+
+// One frame for the main vowel, and one for each closure.
+pub spec fn Poses.frames_needed(self) -> Int {
+  (if closure_of(@opening) is none { 0 } else { 1 })
+    + 1
+    + (if closure_of(@ending) is none { 0 } else { 1 })
+}
+
+spec fn Poses.is_essential(self, drawing: Drawing) -> Bool {
+  drawing == @vowel or closure_of(@opening) == drawing or closure_of(@ending) == drawing
+}
+
+spec fn is_held(frames: [Drawing], drawing: Drawing, start: Int, length: Int) -> Bool {
+  0 <= start
+    and start + length <= frames.size
+    and every frame in start..start + length { frames[frame] == drawing }
+}
+
+// Whether the frames start and end with the closures and show the vowel, each for `length` frames.
+spec fn Poses.hold_essentials(self, frames: [Drawing], length: Int) -> Bool {
+  (closure_of(@opening) is not some(first) or is_held(frames, first, 0, length))
+    and (closure_of(@ending) is not some(last)
+      or is_held(frames, last, frames.size - length, length))
+    and any start in 0..frames.size { is_held(frames, @vowel, start, length) }
+}
+
+// The spec's rule for when frames run short, as it's seen in a syllable's frames.
+pub spec fn Poses.keep_essentials(self, frames: [Drawing], hold: Hold) -> Bool {
+  // The closures and the vowel are all shown if there's a frame for each.
+  if frames.size >= @frames_needed() and not @hold_essentials(frames, 1) { return false }
+
+  // No other shape is shown unless they each last a full hold.
+  @hold_essentials(frames, hold) or every drawing in frames { @is_essential(drawing) }
+}
+
+// Whether a syllable that's too short for its closures and vowel still moves the lips.
+pub spec fn Poses.move_lips(self, frames: [Drawing], lips_are_closed: Bool) -> Bool {
+  if frames.is_empty() or frames.size >= @frames_needed() { return true }
+  closure = closure_of(@opening) else closure_of(@ending)
+  if lips_are_closed {
+    frames[0] == @vowel and (frames.size == 1 or closure_of(@ending) == frames[1])
+  } else {
+    closure == frames[0] and (frames.size == 1 or frames[1] == @vowel)
+  }
+}
+
+// Whether the frames show each pose for just its share, in the order that they're sung.
+pub spec fn Poses.fill(self, frames: [Drawing], shares: Shares) -> Bool {
+  vowel_start = shares.opening + shares.glide
+  frames.size == fit.total(shares)
+    and (shares.opening == 0
+      or (@opening is some(opening) and is_held(frames, opening.drawing, 0, shares.opening)))
+    and (shares.glide == 0
+      or (@glide is some(glide) and is_held(frames, glide, shares.opening, shares.glide)))
+    and is_held(frames, @vowel, vowel_start, shares.vowel)
+    and (shares.ending == 0
+      or (@ending is some(ending)
+        and is_held(frames, ending.drawing, vowel_start + shares.vowel, shares.ending)))
+}
+
+// Fills a syllable's frames, and returns how it shared them. `lips_are_closed` is about the frame
+// before them.
+pub fn Poses.draw(self, edit frames: [Drawing], hold: Hold, lips_are_closed: Bool) -> Shares {
+  claim @fill(frames, result)
+  claim @keep_essentials(frames, hold)
+  claim @move_lips(frames, lips_are_closed)
+
+  shares = fit.share(@sounds(), frames.size, hold, lips_are_closed)
+  for offset, edit drawing in frames { drawing = @drawing_at(shares, offset) }
+  shares
+}
+
 // Returns the drawing for a frame, counted from the start of the syllable.
-pub fn Poses.drawing_at(self, shares: Shares, offset: Frame) -> Drawing {
+fn Poses.drawing_at(self, shares: Shares, offset: Frame) -> Drawing {
   vowel_start = shares.opening + shares.glide
   if @opening is some(opening) and offset < shares.opening { return opening.drawing }
   if @glide is some(glide) and offset < vowel_start { return glide }

@@ -15,6 +15,13 @@ test "each shape gets the character's drawing, in the order that it's sung" {
   expect [0, 1, 2, 3, 4, 5, 6].map(at => poses.drawing_at(shares, at)) == [0, 1, 1, 2, 2, 2, 3]
 }
 
+test "a syllable's frames are filled with its closures and vowel first" {
+  (size, expected) = each((1, "M"), (2, "AM"), (5, "AAAMM"), (6, "UUAAMM"), (9, "KKUUAAAMM"))
+  var frames = List.filled(size, Drawing(4))
+  _ = poses_for("K U A M", '괌').draw(edit frames, 2, false)
+  expect frames.map(drawing => "KUAM."[drawing]) == expected.bytes
+}
+
 test "minor shapes that the character lacks are left out" {
   expect poses_for("A", '관') == Poses { opening: none, glide: none, vowel: 0, ending: none }
 }
