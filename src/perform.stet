@@ -8,7 +8,7 @@ import ./poses { MissingDrawing, Poses }
 import ./song { Line, Song, Syllable }
 import ./source { Problem }
 import ./spans { Span }
-import ./timing { Rate }
+import ./timing { Rate, Time }
 
 // What the whole cast has in common, besides the song.
 pub data Style { table: Table, rules: Rules, rate: Rate, hold: Hold }
@@ -22,7 +22,7 @@ pub data Fitted { plan: Plan, span: Span, shares: Shares }
 pub data Performance {
   character: Character,
   frames: List<Drawing>,
-  fitted: Map<Size, List<Fitted>>,  // The character's own lines, by their `line_number`.
+  fitted: List<List<Fitted>>,  // For each of the song's lines. Someone else's is empty.
 }
 
 // Every mistake that this finds is at a line of the song.
@@ -66,8 +66,8 @@ fn by_character(song: Song, character: Character, style: Style) -> Performance {
   }
 
   var frames = List.filled(style.rate.frame_at(song.length), character.rest)
-  var fitted = Map<Size, List<Fitted>>(), busy_until = 0
-  for line in song.lines {
+  var fitted = List.filled(song.lines.size, List<Fitted>()), busy_until: Time = 0
+  for at, line in song.lines {
     if not line.is_sung_by(character.name) { continue }
     if line.start() < busy_until {
       message = "{character.name} is still singing another line when this one starts"
@@ -75,7 +75,7 @@ fn by_character(song: Song, character: Character, style: Style) -> Performance {
     }
 
     busy_until = line.end()
-    fitted[line.line_number] = sing(edit frames, line, character, style)
+    fitted[at] = sing(edit frames, line, character, style)
   }
 
   Performance { character, frames, fitted }

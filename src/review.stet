@@ -32,7 +32,7 @@ pub fn Review.new(performance: Performance, style: Style) -> Review {
 }
 
 pub fn Review.summary(self) -> Text {
-  cuts = @performance.fitted.values().flat_map(line => line.map(syllable => @cuts(syllable)))
+  cuts = @performance.fitted.flat_map(line => line.map(syllable => @cuts(syllable)))
   simplified = cuts.count(some_cuts => not some_cuts.is_empty())
   to_check = cuts.count(some_cuts => some_cuts.any(cut => cut.needs_checking()))
   frames = @performance.frames.size.with_noun("frame", "frames")
@@ -49,9 +49,9 @@ pub fn Review.sheet(self, song: Song) -> Text {
     """
   substitutions = @substitutions()
   if not substitutions.is_empty() { sheet += "\n{substitutions.join("\n")}\n" }
-  for line in song.lines {
+  for at, line in song.lines {
     sheet += "\n{heading(line, @style.rate)}\n"
-    if @performance.fitted.get(line.line_number) is some(fitted) { sheet += @rows(fitted) }
+    if not @performance.fitted[at].is_empty() { sheet += @rows(@performance.fitted[at]) }
   }
 
   sheet
@@ -60,7 +60,7 @@ pub fn Review.sheet(self, song: Song) -> Text {
 // Lists the shapes in the character's lines that aren't shown by a drawing of the same name.
 fn Review.substitutions(self) -> List<Text> {
   var wanted = Set<Text>()
-  for _, line in @performance.fitted {
+  for line in @performance.fitted {
     for syllable in line {
       shapes = syllable.plan.shapes
       for part in [shapes.opening, shapes.glide, some(shapes.vowel), shapes.ending] {

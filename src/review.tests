@@ -71,3 +71,9 @@ test "a borrowed frame is pointed out" {
 test "a character with no lines still gets a sheet" {
   expect sheet_for("line b\n0 1 오").contains("1 frame, 0 syllables, 0 simplified, 0 to check")
 }
+
+test "lines that are listed out of order keep their own rows" {
+  sheet = sheet_for("line a\n4 5 이\nline b\n2 3 오\nline a\n0 1 아")
+  expect sheet.contains("A:1\n\n2.000-3.000 s, frames 2, sung by b: 오\n\n4.000-5.000 s")
+  expect sheet.ends_with("I:1\n")
+}
