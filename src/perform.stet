@@ -1,4 +1,6 @@
 // Works out what each character's mouth shows on every frame of a song.
+part promises
+
 import ./carry { Rules }
 import ./cast { Character, Drawing }
 import ./fit { Hold, Shares }
@@ -8,7 +10,7 @@ import ./poses { MissingDrawing, Poses }
 import ./song { Line, Song, Syllable }
 import ./source { Problem }
 import ./spans { Span }
-import ./timing { Rate, Time }
+import ./timing { Frame, Rate, Time }
 
 // What the whole cast has in common, besides the song.
 pub data Style { table: Table, rules: Rules, rate: Rate, hold: Hold }
@@ -27,6 +29,19 @@ pub data Performance {
 
 // Every mistake that this finds is at a line of the song.
 pub fn by_cast(song: Song, characters: [Character], style: Style) -> List<Performance> {
+  claim if succeeds {
+    result.size == characters.size
+      and every i, character in characters { identical(result[i].character, character) }
+  }
+
+  claim if succeeds {
+    every performance in result {
+      performance.fills_song(song, style.rate)
+        and performance.rests_when_silent(song, style.rate)
+        and performance.sings_own_lines(song, style)
+    }
+  }
+
   for line in song.lines { check_singers(line, characters) }
   characters.map(character => by_character(song, character, style))
 }
@@ -40,42 +55,42 @@ fn check_singers(line: Line, characters: [Character]) {
   }
 }
 
-spec fn is_during(frame: Int, line: Line, rate: Rate) -> Bool {
-  rate.frame_at(line.start()) <= frame < rate.frame_at(line.end())
-}
-
-spec fn are_owned_by(frames: [Drawing], character: Character) -> Bool {
-  every drawing in frames { drawing < character.drawings.size }
-}
-
 fn by_character(song: Song, character: Character, style: Style) -> Performance {
-  // Every frame of the song has one drawing, which the character owns.
-  claim if succeeds {
-    result.character == character
-      and result.frames.size == style.rate.frame_at(song.length)
-      and are_owned_by(result.frames, character)
-  }
-
-  // The mouth only moves during the character's own lines.
-  claim if succeeds {
-    every frame, drawing in result.frames {
-      drawing == character.rest or any line in song.lines {
-        line.is_sung_by(character.name) and is_during(frame, line, style.rate)
-      }
-    }
-  }
+  claim if succeeds { identical(result.character, character) }
+  claim if succeeds { result.fills_song(song, style.rate) }
+  claim if succeeds { result.rests_when_silent(song, style.rate) }
+  claim if succeeds { result.sings_own_lines(song, style) }
 
   var frames = List.filled(style.rate.frame_at(song.length), character.rest)
   var fitted = List.filled(song.lines.size, List<Fitted>()), busy_until: Time = 0
   for at, line in song.lines {
+    invariant fitted.size == song.lines.size
+    invariant every j, other in song.lines {
+      if j < at and other.is_sung_by(character.name) {
+        other.end() <= busy_until
+          and fits_line(fitted[j], other, character, style)
+          and are_shown(fitted[j], frames, character, style)
+          and end_by(fitted[j], style.rate.frame_at(busy_until))
+      } else {
+        fitted[j].is_empty()
+      }
+    }
+
     if not line.is_sung_by(character.name) { continue }
     if line.start() < busy_until {
       message = "{character.name} is still singing another line when this one starts"
       fail Problem { line_number: line.line_number, message }
     }
 
+    spec before = frames
+    spec free = style.rate.frame_at(busy_until)
+    proof timing.frames_keep_their_order(style.rate, busy_until, line.start())
+    proof timing.frames_keep_their_order(style.rate, line.start(), line.end())
     busy_until = line.end()
     fitted[at] = sing(edit frames, line, character, style)
+    prove every j in 0..at { are_shown(fitted[j], frames, character, style) } by {
+      stay_shown(fitted[j], before, frames, free, character, style)
+    }
   }
 
   Performance { character, frames, fitted }
@@ -84,17 +99,37 @@ fn by_character(song: Song, character: Character, style: Style) -> Performance {
 fn sing(edit frames: [Drawing], line: Line, character: Character, style: Style) -> List<Fitted> {
   claim if are_owned_by(old frames, character) { are_owned_by(frames, character) }
   claim every frame, drawing in frames {
-    drawing == (old frames)[frame] or is_during(frame, line, style.rate)
+    drawing == (old frames)[frame] or spans.is_sung_at(frame, line, style.rate)
   }
+
+  claim every frame in 0..min(style.rate.frame_at(line.start()), frames.size) {
+    frames[frame] == (old frames)[frame]
+  }
+
+  claim if succeeds { fits_line(result, line, character, style) }
+  claim if succeeds { are_shown(result, frames, character, style) }
+  claim if succeeds { end_by(result, style.rate.frame_at(line.end())) }
 
   plans = plan_line(line, character, style)
   needs = plans.map(plan => Size(plan.poses.sounds().essential_count()))
   closed = character.closed_drawings(style.table)
   var fitted = List<Fitted>()
-  for i, span in spans.place(line, needs, style.rate) {
+  placed = spans.place(line, needs, style.rate)
+  prove every i, plan in plans { needs[i] == plan.poses.frames_needed() }
+  for i, span in placed {
+    invariant fitted.size == i
+    invariant every j in 0..i { fitted[j].span == placed[j] and fitted[j].plan == plans[j] }
+    invariant i == 0 or end_by(fitted, placed[i - 1].end)
+    invariant are_shown(fitted, frames, character, style)
+    invariant every frame, drawing in frames {
+      drawing == (old frames)[frame] or spans.covers(placed, frame)
+    }
+
+    spec before = frames
     plan = plans[i]
     lips_are_closed = span.start > 0 and closed.has(frames[span.start - 1])
     shares = plan.poses.draw(edit frames[span.start..span.end], style.hold, lips_are_closed)
+    proof stay_shown(fitted, before, frames, span.start, character, style)
     fitted.push(Fitted { plan, span, shares })
   }
 
@@ -104,6 +139,11 @@ fn sing(edit frames: [Drawing], line: Line, character: Character, style: Style) 
 fn plan_line(line: Line, character: Character, style: Style) -> List<Plan> {
   claim if succeeds {
     every plan in result { poses.are_owned_by(plan.poses, character) }
+  }
+
+  claim if succeeds {
+    result.size == line.syllables.size
+      and every i, plan in result { plan.is_for(line, i, character, style) }
   }
 
   var plans = List<Plan>()

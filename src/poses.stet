@@ -131,7 +131,7 @@ spec fn Poses.hold_essentials(self, frames: [Drawing], length: Int) -> Bool {
 }
 
 // The spec's rule for when frames run short, as it's seen in a syllable's frames.
-pub spec fn Poses.keep_essentials(self, frames: [Drawing], hold: Hold) -> Bool {
+spec fn Poses.keep_essentials(self, frames: [Drawing], hold: Hold) -> Bool {
   // The closures and the vowel are all shown if there's a frame for each.
   if frames.size >= @frames_needed() and not @hold_essentials(frames, 1) { return false }
 
@@ -140,7 +140,7 @@ pub spec fn Poses.keep_essentials(self, frames: [Drawing], hold: Hold) -> Bool {
 }
 
 // Whether a syllable that's too short for its closures and vowel still moves the lips.
-pub spec fn Poses.move_lips(self, frames: [Drawing], lips_are_closed: Bool) -> Bool {
+spec fn Poses.move_lips(self, frames: [Drawing], lips_are_closed: Bool) -> Bool {
   if frames.is_empty() or frames.size >= @frames_needed() { return true }
   closure = closure_of(@opening) else closure_of(@ending)
   if lips_are_closed {
@@ -151,7 +151,7 @@ pub spec fn Poses.move_lips(self, frames: [Drawing], lips_are_closed: Bool) -> B
 }
 
 // Whether the frames show each pose for just its share, in the order that they're sung.
-pub spec fn Poses.fill(self, frames: [Drawing], shares: Shares) -> Bool {
+spec fn Poses.fill(self, frames: [Drawing], shares: Shares) -> Bool {
   vowel_start = shares.opening + shares.glide
   frames.size == fit.total(shares)
     and (shares.opening == 0
@@ -164,12 +164,33 @@ pub spec fn Poses.fill(self, frames: [Drawing], shares: Shares) -> Bool {
         and is_held(frames, ending.drawing, vowel_start + shares.vowel, shares.ending)))
 }
 
+// Whether every pose is shown for a hold, if the syllable is long enough for any four.
+spec fn Poses.drop_none_if_slow(self, shares: Shares, hold: Hold) -> Bool {
+  fit.total(shares) < 4 * hold
+    or ((@opening is none or shares.opening == hold)
+      and (@glide is none or shares.glide == hold)
+      and (@ending is none or shares.ending == hold))
+}
+
+pub spec fn Poses.are_drawn(
+  self,
+  frames: [Drawing],
+  shares: Shares,
+  hold: Hold,
+  lips_are_closed: Bool,
+) -> Bool {
+  opaque
+
+  @fill(frames, shares)
+    and @keep_essentials(frames, hold)
+    and @move_lips(frames, lips_are_closed)
+    and @drop_none_if_slow(shares, hold)
+}
+
 // Fills a syllable's frames, and returns how it shared them. `lips_are_closed` is about the frame
 // before them.
 pub fn Poses.draw(self, edit frames: [Drawing], hold: Hold, lips_are_closed: Bool) -> Shares {
-  claim @fill(frames, result)
-  claim @keep_essentials(frames, hold)
-  claim @move_lips(frames, lips_are_closed)
+  claim @are_drawn(frames, result, hold, lips_are_closed)
 
   shares = fit.share(@sounds(), frames.size, hold, lips_are_closed)
   for offset, edit drawing in frames { drawing = @drawing_at(shares, offset) }

@@ -1,0 +1,93 @@
+// What a performance has to be, in the terms that perform's claims use. None of this is ever run.
+part of perform
+
+spec fn are_owned_by(frames: [Drawing], character: Character) -> Bool {
+  every drawing in frames { drawing < character.drawings.size }
+}
+
+// Every frame of the song has one drawing, which the character owns.
+spec fn Performance.fills_song(self, song: Song, rate: Rate) -> Bool {
+  @frames.size == rate.frame_at(song.length) and are_owned_by(@frames, @character)
+}
+
+// The mouth only moves while one of the character's own syllables is being sung.
+spec fn Performance.rests_when_silent(self, song: Song, rate: Rate) -> Bool {
+  every frame, drawing in @frames {
+    drawing == @character.rest or any line in song.lines {
+      line.is_sung_by(@character.name) and spans.is_sung_at(frame, line, rate)
+    }
+  }
+}
+
+// The frames show each of the character's own lines.
+spec fn Performance.sings_own_lines(self, song: Song, style: Style) -> Bool {
+  @fitted.size == song.lines.size and every at, line in song.lines {
+    if line.is_sung_by(@character.name) {
+      fits_line(@fitted[at], line, @character, style)
+        and are_shown(@fitted[at], @frames, @character, style)
+    } else {
+      @fitted[at].is_empty()
+    }
+  }
+}
+
+// Each syllable is planned and placed on time, and they have each frame that's sung, in order.
+spec fn fits_line(fitted: [Fitted], line: Line, character: Character, style: Style) -> Bool {
+  if fitted.size != line.syllables.size { return false }
+  is_each_fitted = every i, syllable in fitted {
+    own = spans.nearest(line.syllables[i], style.rate)
+    syllable.plan.is_for(line, i, character, style)
+      and spans.stays_near(syllable.span, own, syllable.plan.poses.frames_needed())
+      and (i == 0 or fitted[i - 1].span.end <= syllable.span.start)
+  }
+
+  is_each_fitted and every frame: Frame {
+    spans.is_sung_at(frame, line, style.rate)
+      == any syllable in fitted { syllable.span.start <= frame < syllable.span.end }
+  }
+}
+
+// The plan follows from syllable `i` by the rules, the table and the character's drawings.
+spec fn Plan.is_for(self, line: Line, i: Int, character: Character, style: Style) -> Bool {
+  require 0 <= i < line.syllables.size
+
+  @written == line.syllables[i]
+    and @sung == style.rules.as_sung(line.syllables, i)
+    and style.table.listed_shapes(@sung) == @shapes
+    and @poses.stand_for(@shapes, character, style.table)
+}
+
+spec fn are_shown(fitted: [Fitted], frames: [Drawing], character: Character, style: Style) -> Bool {
+  every syllable in fitted { syllable.is_shown(frames, character, style) }
+}
+
+// The syllable's span of the frames has its poses, with its closures and vowel ahead of the rest.
+spec fn Fitted.is_shown(self, frames: [Drawing], character: Character, style: Style) -> Bool {
+  if @span.end > frames.size { return false }
+  lips_are_closed = @span.start > 0 and character.lips_meet_in(frames[@span.start - 1], style.table)
+  @plan.poses.are_drawn(frames[@span.start..@span.end], @shares, style.hold, lips_are_closed)
+}
+
+spec fn end_by(fitted: [Fitted], frame: Int) -> Bool {
+  every syllable in fitted { syllable.span.end <= frame }
+}
+
+// Drawing on later frames leaves earlier syllables as they were.
+proof fn stay_shown(
+  fitted: [Fitted],
+  before: [Drawing],
+  after: [Drawing],
+  end: Int,
+  character: Character,
+  style: Style,
+) {
+  require end_by(fitted, end), are_shown(fitted, before, character, style)
+  require before.size == after.size
+  require every frame in 0..min(end, after.size) { after[frame] == before[frame] }
+  claim are_shown(fitted, after, character, style)
+
+  prove every syllable in fitted { syllable.is_shown(after, character, style) } by {
+    span = syllable.span
+    prove after[span.start..span.end] == before[span.start..span.end]
+  }
+}
