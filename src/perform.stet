@@ -29,6 +29,11 @@ pub data Performance {
 
 // Every mistake that this finds is at a line of the song.
 pub fn by_cast(song: Song, characters: [Character], style: Style) -> List<Performance> {
+  // A song is refused if it has one of these mistakes, and not otherwise.
+  claim succeeds
+    == ((every line in song.lines { are_in_cast(line, characters) })
+      and every character in characters { can_perform(song, character, style) })
+
   claim if succeeds {
     result.size == characters.size
       and every i, character in characters { identical(result[i].character, character) }
@@ -48,6 +53,8 @@ pub fn by_cast(song: Song, characters: [Character], style: Style) -> List<Perfor
 
 // A misspelled name would leave its singer silent.
 fn check_singers(line: Line, characters: [Character]) {
+  claim succeeds == are_in_cast(line, characters)
+
   for name in line.singers {
     if name != song.everyone and not characters.any(character => character.name == name) {
       fail Problem { line_number: line.line_number, message: "`{name}` isn't in the cast" }
@@ -56,6 +63,7 @@ fn check_singers(line: Line, characters: [Character]) {
 }
 
 fn by_character(song: Song, character: Character, style: Style) -> Performance {
+  claim succeeds == can_perform(song, character, style)
   claim if succeeds { identical(result.character, character) }
   claim if succeeds { result.fills_song(song, style.rate) }
   claim if succeeds { result.rests_when_silent(song, style.rate) }
@@ -65,6 +73,10 @@ fn by_character(song: Song, character: Character, style: Style) -> Performance {
   var fitted = List.filled(song.lines.size, List<Fitted>()), busy_until: Time = 0
   for at, line in song.lines {
     invariant fitted.size == song.lines.size
+    invariant busy_until == 0 or any j in 0..at {
+      song.lines[j].is_sung_by(character.name) and song.lines[j].end() == busy_until
+    }
+
     invariant every j, other in song.lines {
       if j < at and other.is_sung_by(character.name) {
         other.end() <= busy_until
@@ -97,6 +109,7 @@ fn by_character(song: Song, character: Character, style: Style) -> Performance {
 }
 
 fn sing(edit frames: [Drawing], line: Line, character: Character, style: Style) -> List<Fitted> {
+  claim succeeds == can_sing(line, character, style)
   claim if are_owned_by(old frames, character) { are_owned_by(frames, character) }
   claim every frame, drawing in frames {
     drawing == (old frames)[frame] or spans.is_sung_at(frame, line, style.rate)
@@ -137,6 +150,7 @@ fn sing(edit frames: [Drawing], line: Line, character: Character, style: Style) 
 }
 
 fn plan_line(line: Line, character: Character, style: Style) -> List<Plan> {
+  claim succeeds == can_sing(line, character, style)
   claim if succeeds {
     every plan in result { poses.are_owned_by(plan.poses, character) }
   }

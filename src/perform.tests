@@ -76,6 +76,13 @@ test "a closure that falls between two frames is still shown" {
   expect performed("line a\n0 5 이\n5 5.2 바\n5.2 10 오")[0] == "IIIIMAOOOO"
 }
 
+test "a singer's lines may touch, but not overlap around someone else's" {
+  expect performed("line a\n2 4 오\nline a\n0 2 아")[0] == "AAOO"
+  overlap = "5: a is still singing another line when this one starts"
+  expect problem_in("line a\n0 9 아\nline b\n1 2 오\nline a\n3 4 이") == overlap
+  expect problem_in("line a\n0 1 아\nline b\n0 2 오\nline a\n0 1 이") == overlap
+}
+
 test "each mistake is reported with its line" {
   expect problem_in("line a c\n0 1 아") == "1: `c` isn't in the cast"
   expect problem_in("line a\n0 2 아\nline all\n1 3 오")

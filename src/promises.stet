@@ -68,6 +68,31 @@ spec fn Fitted.is_shown(self, frames: [Drawing], character: Character, style: St
   @plan.poses.are_drawn(frames[@span.start..@span.end], @shares, style.hold, lips_are_closed)
 }
 
+spec fn are_in_cast(line: Line, characters: [Character]) -> Bool {
+  every name in line.singers {
+    name == "all" or any character in characters { character.name == name }
+  }
+}
+
+// The character can show each of their lines, and finishes it before their next one starts.
+spec fn can_perform(song: Song, character: Character, style: Style) -> Bool {
+  every at, line in song.lines {
+    if line.is_sung_by(character.name) {
+      can_sing(line, character, style) and every earlier in song.lines[..at] {
+        if earlier.is_sung_by(character.name) { earlier.end() <= line.start() }
+      }
+    }
+  }
+}
+
+// The table has every letter that's sung, and the character has every closure and main vowel.
+spec fn can_sing(line: Line, character: Character, style: Style) -> Bool {
+  every i in 0..line.syllables.size {
+    style.table.listed_shapes(style.rules.as_sung(line.syllables, i)) is some(shapes)
+      and poses.can_show(shapes, character, style.table)
+  }
+}
+
 spec fn end_by(fitted: [Fitted], frame: Int) -> Bool {
   every syllable in fitted { syllable.span.end <= frame }
 }

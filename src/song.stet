@@ -20,6 +20,8 @@ pub data Line { singers: List<Text>, syllables: List<Syllable>, line_number: Siz
 
 // The lines are in order of their starts, and end by `length`. They may overlap, as a harmony does.
 pub data Song { length: Time, lines: List<Line> }
+  where every i in 1..lines.size { lines[i - 1].start() <= lines[i].start() },
+    every line in lines { line.end() <= length }
 
 pub fn Syllable.runs_into(self, next: Syllable) -> Bool { @end == next.start }
 
