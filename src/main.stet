@@ -34,6 +34,10 @@ table Fault  | exit_code: u8 {
 
 data Failure { fault: Fault, message: Text }
 
+// Only `save` changes any file.
+claim never uses files except [files.read, save]
+claim never uses save except [run]
+
 fn main() -> u8 {
   options = cli.read<Options>("mouthcues") catch e { return cli.report(e) }
   run(options) catch failure {
@@ -48,6 +52,18 @@ fn run(options: Options) {
   // Nothing is saved until every singer's frames have been worked out.
   claim before io.save_with(_, _, _) { perform.by_cast returned _ }
   claim before io.save(_, _, _) { perform.by_cast returned _ }
+
+  // What's saved is what was worked out, at the rate and the hold that were asked for.
+  claim before save(saved, _, saved_style, _) {
+    saved_style.rate == options.fps
+      and saved_style.hold == options.hold
+      and any perform.by_cast(_, _, used_style) returned worked_out {
+        identical(worked_out, saved) and identical(used_style, saved_style)
+      }
+  }
+
+  // A mistake in a file leaves the output as it was.
+  claim if fails Failure { fault: :mistake, .. } { save never called }
 
   lyrics = load(options.song, text => song.read(text))
   characters = load(options.cast, text => cast.read(text))
@@ -89,6 +105,18 @@ fn mistake_in(file: cli.File, problem: Problem) -> Failure {
 }
 
 fn save(performances: [Performance], lyrics: Song, style: Style, options: Options) {
+  claim never fails Failure { fault: :mistake, .. }
+
+  // A file is only ever replaced whole, and none is removed.
+  claim never uses files except [files.read, io.make_folders, io.lock, io.save_with, io.save]
+
+  // Each singer's cues are written in turn, at the rate that they were worked out for.
+  claim before cues.write(performance, rate, _) {
+    rate == style.rate and identical(performance, performances[cues.write.calls.size])
+  }
+
+  claim if succeeds { cues.write.calls.size == performances.size }
+
   folder = options.out.path()
   for performance in performances {
     refuse_to_replace_input(cues_path(folder, performance), options)

@@ -7,6 +7,10 @@ const duet = "character mina\nshapes rest M A E\nrest rest\ncharacter 준\nshape
 const lyrics = "length 1.5\nline mina\n0.25 0.5 밤\n0.5 1 에\nline 준\n1 1.25 오\n"
 const inputs = "song --mouths mouths --cast cast --rules rules"
 
+const outputs: List<Text> = [
+  "out/mina.cues.csv", "out/mina.review.txt", "out/준.cues.csv", "out/준.review.txt",
+]
+
 fn with_tool(scene: fn()) {
   files = [("song", lyrics), ("mouths", example_table), ("cast", duet), ("rules", example_rules)]
   scenarios.run(main, autostart: false, files: files.map(x => (x.0, x.1.bytes)), scene)
@@ -73,10 +77,14 @@ test "the options choose the rules and the hold" with scenarios {
   })
 }
 
+fn saved_files() -> List<Text> {
+  outputs.map(path => read_file(path) else panic("it was saved"))
+}
+
 test "a mistake is reported, and leaves the earlier files alone" with scenarios {
   with_tool(() => {
     expect run_command("{inputs} -o out").exit_code == 0
-    before = read_file("out/mina.cues.csv")
+    before = saved_files()
     (file, text, message) = each(
       ("song", "", "song: the song has no lines"),
       (
@@ -89,8 +97,10 @@ test "a mistake is reported, and leaves the earlier files alone" with scenarios 
       ("rules", "ㄱ ㅇ = - -", "rules:1: `-` isn't an opening"),
     )
     write_file(file, text)
-    expect run_command("{inputs} -o out") == refusal(1, message)
-    expect read_file("out/mina.cues.csv") == before
+
+    // At another rate, any file that was saved again would differ.
+    expect run_command("{inputs} -o out --fps 4") == refusal(1, message)
+    expect saved_files() == before
   })
 }
 
@@ -113,11 +123,43 @@ test "an input is never replaced" with scenarios {
   })
 }
 
+test "nothing is saved if the table, the cast or the rules would be replaced" with scenarios {
+  with_tool(() => {
+    name = each("mouths", "cast", "rules")
+    text = read_file(name) else panic("it's an input")
+    write_file("준.review.txt", text)
+    arguments = inputs.replace("--{name} {name}", "--{name} 준.review.txt")
+    expect run_command("{arguments} -o .")
+      == refusal(2, "준.review.txt would be replaced by the output")
+    expect read_file("준.review.txt") == text and read_file("mina.cues.csv") is none
+  })
+}
+
 test "output that can't be saved exits with 3" with scenarios {
   with_tool(() => {
     scenarios.set_disk_fault(:full)
     outcome = run_command("{inputs} -o out")
     expect outcome.exit_code == 3 and outcome.stderr.contains("not every file was saved")
+  })
+}
+
+test "each file is replaced whole or not at all, whenever a run is cut short" with scenarios {
+  with_tool(() => {
+    expect run_command("{inputs} -o out --fps 8").exit_code == 0
+    watched = outputs[each(0..outputs.size)]
+    others = outputs.filter(path => path != watched)
+    scenarios.check_all_or_nothing("{inputs} -o out --fps 4", ignored_files: others)
+  })
+}
+
+test "other files in the folder are left alone" with scenarios {
+  with_tool(() => {
+    expect run_command("{inputs} -o out").exit_code == 0
+    before = read_file("out/준.cues.csv")
+    write_file("cast", "character mina\nshapes M A\nrest M")
+    write_file("song", "line mina\n0 1 마")
+    expect run_command("{inputs} -o out").exit_code == 0
+    expect before is not none and read_file("out/준.cues.csv") == before
   })
 }
 
