@@ -36,8 +36,8 @@ SPEC.md is a brief, so these were decided without the owner.
 - A glide or a consonant that would look just like the next shape toward the vowel takes no frames,
   unless it's a closure.
 - The mouth table only needs the letters that are sung, but it has to name a closure.
-- A character's name has only letters, digits, - and _, isn't `all`, and differs from the others by
-  more than case. A character with no lines still gets both files.
+- A character's name has only letters, digits, - and _, fits in 244 bytes, isn't `all`, and differs
+  from the others by more than case. A character with no lines still gets both files.
 - Only the first mistake is reported.
 - Each file is replaced whole or not at all, but a failed save can leave some singers' old files.
   Other files in the folder are left alone, including those of a character who has left the cast.

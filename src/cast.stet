@@ -4,6 +4,9 @@ import ./mouths { Table }
 import ./song
 import ./source { Problem, Statement }
 
+// A file's name can have 255 bytes, and the longest here is NAME.review.txt.
+const max_name_bytes = 255 - ".review.txt".size
+
 // A position in one character's `drawings`.
 pub type Drawing = Size
 
@@ -109,6 +112,7 @@ fn read_name(heading: Statement) -> Text {
     fail heading.problem("a name can only have letters, digits, - and _")
   }
 
+  if name.size > max_name_bytes { fail heading.problem("this name is too long for a file") }
   name
 }
 

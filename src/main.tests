@@ -93,6 +93,7 @@ test "a mistake is reported, and leaves the earlier files alone" with scenarios 
         "song:4: 준 has nothing to show for `M`, which 모 needs",
       ),
       ("cast", "\ncharacter", "cast:2: expected `character NAME`"),
+      ("cast", "{duet}character {"x".repeat(245)}", "cast:7: this name is too long for a file"),
       ("mouths", "vowel a = A", "mouths:1: `a` isn't a vowel"),
       ("rules", "ㄱ ㅇ = - -", "rules:1: `-` isn't an opening"),
     )

@@ -16,3 +16,9 @@ done
 grep -qx '12,0.500,M' cues/mina.cues.csv
 grep -qx '12,0.500,idle' cues/joon.cues.csv
 grep -qx '12,0.500,shut' cues/bori.cues.csv
+
+# The longest name that's accepted fits in a real file's name.
+longest="$(printf '%0244d' 0)"
+{ cat "$example/cast.txt"; printf 'character %s\nshapes M A I O\nrest M\n' "$longest"; } > cast.txt
+"$PROGRAM" "$example/song.txt" --mouths "$example/mouths.txt" --cast cast.txt --out cues
+test -s "cues/$longest.review.txt"
