@@ -25,7 +25,8 @@ SPEC.md is a brief, so these were decided without the owner.
 ## Other rules
 - A time is read to the microsecond. One that's halfway between two frames goes to the later one,
   and the song's length is rounded in the same way.
-- 23.976, 23.98, 29.97, 47.952, 47.95, 59.94 and 119.88 mean television's exact rates, in 1,001ths.
+- 23.976, 23.98, 29.97, 47.952, 47.95, 59.94 and 119.88 mean television's exact rates, in 1,001ths,
+  with or without trailing zeros.
 - Lines may be listed in any order, and different singers' lines may overlap. One singer's may not.
 - Punctuation, symbols and spaces in a lyric are ignored, so endings are carried between words too.
 - Each pair of syllables gets at most one rule, which is chosen by the letters as they're written.

@@ -50,22 +50,25 @@ pub fn seconds_text(microseconds: Size) -> Text {
 }
 
 // Television's rates go by rounded names. Taken at its word, 29.97 would drift from the picture.
-table exact_rate(name: Str) -> Str {
-  "23.976" or "23.98" => "24000/1001"
-  "29.97"             => "30000/1001"
-  "47.952" or "47.95" => "48000/1001"
-  "59.94"             => "60000/1001"
-  "119.88"            => "120000/1001"
-  else                => name
+// This gives their frames in 1,001 seconds.
+table television_frames(millionths: Int) -> Int? {
+  23_976_000 or 23_980_000 => 24_000
+  29_970_000               => 30_000
+  47_952_000 or 47_950_000 => 48_000
+  59_940_000               => 60_000
+  119_880_000              => 120_000
+  else                     => none
 }
 
 // Reads a rate such as 24, 12.5 or 30000/1001.
 pub fn read_rate(text: Str) -> Rate? {
-  if exact_rate(text).cut('/') is (frames, some(seconds)) {
+  if text.cut('/') is (frames, some(seconds)) {
     return rate_of(try frames.to_int(), try seconds.to_int())
   }
 
-  rate_of(try read_millionths(text), 1_000_000)
+  millionths = try read_millionths(text)
+  if television_frames(millionths) is some(frames) { return rate_of(frames, 1001) }
+  rate_of(millionths, 1_000_000)
 }
 
 fn rate_of(all_frames: Int, all_seconds: Int) -> Rate? {

@@ -18,6 +18,21 @@ expect read_rate("48/2") == film
 expect read_rate("29.97") == television
 expect read_rate("12.5") == Rate { frames: 25, seconds: 2 }
 
+test "television's rates are exact, with or without trailing zeros" {
+  (name, frames) = each(
+    ("23.976", 24_000),
+    ("23.98", 24_000),
+    ("29.97", 30_000),
+    ("47.952", 48_000),
+    ("47.95", 48_000),
+    ("59.94", 60_000),
+    ("119.88", 120_000),
+  )
+  expect read_rate(name + each("", "0", "000")) == Rate { frames, seconds: 1001 }
+}
+
+expect read_rate("2997/100") == Rate { frames: 2997, seconds: 100 }
+
 test "what isn't a rate is refused" {
   expect read_rate(each("", "0", "0.5", "-24", "1001", "24/0", "0/0", "24/", "fast")) is none
 }
