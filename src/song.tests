@@ -1,3 +1,5 @@
+import ./samples { Sample, Singer }
+
 // Lists each line's syllables, with their times in milliseconds.
 fn outline(text: Str) -> Text {
   read(text).lines
@@ -39,6 +41,18 @@ test "a short gap is sung through, but only within a line" {
   notes = "line a\n0 0.9 가\n1 1.899 나\n2 2.95 다\nline a\n3 4 라"
   expect outline(notes) == "가0-1000 나1000-1899 다2000-2950 / 라3000-4000"
   expect outline("legato 0\n{notes}") == "가0-900 나1000-1899 다2000-2950 / 라3000-4000"
+}
+
+test "a generated song is read with its singers, syllables and times" (sample: Sample) {
+  song = read(sample.text())
+  expected = sample.listed().sorted_by(line => line.start())
+  expect song.length == sample.length() and song.lines.size == expected.size
+  for i, line in song.lines {
+    expect Singer.all.map(singer => line.is_sung_by(singer.name))
+      == Singer.all.map(singer => expected[i].singers.include(singer))
+    expect line.syllables.map(sung => "{sung.block.joined()} {sung.start} {sung.end}")
+      == expected[i].syllables.map(timed => "{timed.lyric.text} {timed.start} {timed.end}")
+  }
 }
 
 test "each mistake is reported with its line" {

@@ -1,0 +1,132 @@
+// Generated songs, which use every statement that a song file has. Their syllables' times are
+// worked out here from README.md, with none of the program's code.
+
+// Each block has its letters, and the shapes that the example's table gives them.
+pub table Lyric | text: Str | opening: Str | ending: Str | shapes: Str {
+  i             | "이"      | "ㅇ"         | ""          | "--I-"
+  e             | "에"      | "ㅇ"         | ""          | "--E-"
+  wa            | "와"      | "ㅇ"         | ""          | "-UA-"
+  am            | "암"      | "ㅇ"         | "ㅁ"        | "--AM"
+  ip            | "입"      | "ㅇ"         | "ㅂ"        | "--IM"
+  ma            | "마"      | "ㅁ"         | ""          | "M-A-"
+  bam           | "밤"      | "ㅂ"         | "ㅁ"        | "M-AM"
+  salm          | "삶"      | "ㅅ"         | "ㄻ"        | "S-AM"
+  syo           | "쇼"      | "ㅅ"         | ""          | "SIO-"
+  gwan          | "관"      | "ㄱ"         | "ㄴ"        | "KUAN"
+  gat           | "같"      | "ㄱ"         | "ㅌ"        | "K-AN"
+  hak           | "학"      | "ㅎ"         | "ㄱ"        | "--AK"
+}
+
+pub type Singer = a | b | c
+
+pub table Singers | text: Str {
+  everyone        | "all"
+  a               | "a"
+  b               | "b"
+  c               | "c"
+  pair            | "c a"
+}
+
+pub fn Singers.include(self, singer: Singer) -> Bool {
+  self is :everyone or @text.contains(singer.name)
+}
+
+// All times are in microseconds.
+pub table Length | time: Int {
+  quick          | 110_000
+  rapid          | 45_000
+  blip           | 9_001
+  steady         | 260_000
+  slow           | 1_130_000
+}
+
+// These fall on both sides of each legato, and one is shorter than any frame.
+pub table Gap | time: Int {
+  tiny        | 1
+  breath      | 100_000
+  longer      | 100_001
+  wide        | 300_000
+  silence     | 700_000
+}
+
+pub table Legato | text: Str      | time: Int {
+  usual          | ""             | 100_000
+  off            | "legato 0\n"   | 0
+  wide           | "legato 0.3\n" | 300_000
+}
+
+pub type MoreLyrics = List<Lyric> where it.size <= 2
+pub type MoreNotes = List<Note> where it.size <= 5
+pub type MoreParts = List<Part> where it.size <= 4
+
+// When a note is sung, after the one before it.
+pub data Beat { gap: Gap?, length: Length }
+pub data Note { beat: Beat, lyric: Lyric, more: MoreLyrics, held: Beat? }
+
+// A line follows the one before it, unless it comes in as soon as its own singers are free.
+pub data Part { singers: Singers, cuts_in: Bool, note: Note, more: MoreNotes }
+
+pub data Sample { part: Part, more: MoreParts, legato: Legato, outro: Gap?, is_backward: Bool }
+
+pub data Timed { lyric: Lyric, start: Int, end: Int }
+pub data TimedLine { singers: Singers, text: Text, syllables: List<Timed> }
+
+pub fn TimedLine.start(self) -> Int { @syllables[0].start }
+pub fn TimedLine.end(self) -> Int { @syllables[@syllables.size - 1].end }
+
+// Each singer's lines are in order.
+pub fn Sample.lines(self) -> List<TimedLine> {
+  var lines = List<TimedLine>()
+  for part in [@part] + @more {
+    in_the_way = lines.filter(line => {
+      not part.cuts_in
+        or Singer.all.any(singer => line.singers.include(singer) and part.singers.include(singer))
+    })
+
+    lines.push(part.timed(in_the_way.map(line => line.end()).max() else 0, @legato))
+  }
+
+  lines
+}
+
+fn Part.timed(self, earliest: Int, legato: Legato) -> TimedLine {
+  var text = "line {@singers.text}\n", syllables = List<Timed>(), now = earliest
+  for note in [@note] + @more {
+    gap = note.beat.gap?.time else 0
+    start = now + gap
+    now = start + note.beat.length.time
+    lyrics = [note.lyric] + note.more
+    text += "{as_seconds(start)} {as_seconds(now)} {lyrics.map(lyric => lyric.text).join(", ")}\n"
+    if gap <= legato.time and not syllables.is_empty() { syllables[syllables.size - 1].end = start }
+
+    cuts = List.filled_by(lyrics.size + 1, i => start + note.beat.length.time * i / lyrics.size)
+    for i, lyric in lyrics {
+      syllables.push(Timed { lyric, start: cuts[i], end: cuts[i + 1] })
+    }
+
+    if note.held is some(beat) {
+      held_from = now + (beat.gap?.time else 0)
+      now = held_from + beat.length.time
+      text += "{as_seconds(held_from)} {as_seconds(now)} -\n"
+      syllables[syllables.size - 1].end = now
+    }
+  }
+
+  TimedLine { singers: @singers, text, syllables }
+}
+
+fn as_seconds(time: Int) -> Text { "{time / 1_000_000}.{(time % 1_000_000).zero_pad(6)}" }
+
+pub fn Sample.length(self) -> Int {
+  (@lines().map(line => line.end()).max() else panic("there's a line")) + (@outro?.time else 0)
+}
+
+// The lines in the order that the file has them.
+pub fn Sample.listed(self) -> List<TimedLine> {
+  if @is_backward { @lines().reversed() } else { @lines() }
+}
+
+pub fn Sample.text(self) -> Text {
+  length = if @outro is none { "" } else { "length {as_seconds(@length())}\n" }
+  length + @listed().map(line => line.text).join("") + @legato.text
+}
