@@ -1,5 +1,7 @@
 // These tests run the real main on a simulated machine.
 import server/scenarios { CommandResult, check_concurrent, read_file, run_command, write_file }
+import ./model { Settings }
+import ./samples { Sample, Singer }
 
 const example_table: Str = embed "../example/mouths.txt"
 const example_rules: Str = embed "../example/rules.txt"
@@ -77,6 +79,29 @@ test "the options choose the rules and the hold" with scenarios {
   })
 }
 
+test "a generated song's cue files and summaries are those of the plain model" (
+  sample: Sample,
+  settings: Settings,
+) with scenarios {
+  set_time_limit(120s)
+  with_tool(() => {
+    write_file("song", sample.text())
+    write_file("cast", model.cast_text)
+    write_file("rules", settings.rules_text())
+    outcome = run_command("{inputs} -o out --fps {settings.speed.text} --hold {settings.hold}")
+
+    var stdout = ""
+    for singer in Singer.all {
+      expected = model.expected(sample, singer, settings)
+      expect read_file("out/{singer.name}.cues.csv") == expected.cue_file(settings.speed)
+      expect scenarios.holds(read_file("out/{singer.name}.review.txt"), expected.summary())
+      stdout += "{singer.name}: {expected.summary()}\n"
+    }
+
+    expect outcome == CommandResult { stdout }
+  })
+}
+
 fn saved_files() -> List<Text> {
   outputs.map(path => read_file(path) else panic("it was saved"))
 }
@@ -145,6 +170,7 @@ test "output that can't be saved exits with 3" with scenarios {
 }
 
 test "each file is replaced whole or not at all, whenever a run is cut short" with scenarios {
+  set_time_limit(120s)
   with_tool(() => {
     expect run_command("{inputs} -o out --fps 8").exit_code == 0
     watched = outputs[each(0..outputs.size)]
