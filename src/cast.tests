@@ -41,6 +41,12 @@ test "the lips meet in whichever drawing shows a closure" {
   expect read("character a\nrest A\nshapes A {drawings}")[0].closed_drawings(table) == closed
 }
 
+test "names that would share a file on some disks are refused, in any alphabet" {
+  (first, second) = each(("Éva", "éva"), ("Аня", "аня"))
+  expect problem_in("character {first}\nshapes X\nrest X\ncharacter {second}\nshapes X\nrest X")
+    == "4: there's already a character called `{second}`"
+}
+
 test "each mistake is reported with its line" {
   expect problem_in("") == "0: the cast is empty"
   expect problem_in("shapes A") == "1: expected `character` before this"

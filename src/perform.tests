@@ -62,6 +62,14 @@ test "a closure counts as closed lips whatever the character calls it" {
   expect performed("line all\n0 4 마마마마") == ["MAMA", "xoxo"]
 }
 
+test "every closure that the table names is kept, on one line or on several" {
+  closures = each("closure M P", "closure P M", "closure M\nclosure P")
+  table = "{closures}\nopening ㅁ = M\nopening ㅍ = P\nvowel ㅏ = A"
+  singer = "character a\nshapes . M P A\nrest ."
+  expect performed("line a\n0 4 마파", table, singer) == ["MAPA"]
+  expect performed("line a\n0 4 마파파마", table, singer) == ["MAPA"]
+}
+
 test "lips that the line before left closed open for a lone frame" {
   expect performed("line all\n0 4 암\nline all\n4 5 마") == ["AAMMA", "ooxxo"]
   expect performed("line all\n0 4 아\nline all\n4 5 마") == ["AAAAM", "oooox"]
@@ -91,4 +99,12 @@ test "each mistake is reported with its line" {
     == "2: the mouth table lacks the vowel ㅏ, which 마 needs"
   expect problem_in("line all\n0 1 마", "closure M\nopening ㅁ = M\nvowel ㅏ = E")
     == "2: b has nothing to show for `E`, which 마 needs"
+}
+
+test "a missing letter or drawing is reported at its own note, as it's sung" {
+  table = "closure M\nopening ㅁ = M\nopening ㅇ = -\nvowel ㅏ = A\nvowel ㅔ = E"
+  expect problem_in("line a\n0 1 맘\n1 2 오", table)
+    == "3: the mouth table lacks the vowel ㅗ, which 모 needs"
+  expect problem_in("line b\n0 1 맘\n1 2 에", table)
+    == "3: b has nothing to show for `E`, which 메 needs"
 }

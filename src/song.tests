@@ -25,12 +25,22 @@ test "without a length, a song ends with its latest note" {
   expect read("line a\n1 9 사\nline b\n2 3 랑").length == 9_000_000
 }
 
+test "a song may end just as its last note does, but no sooner" {
+  expect read("length 2\nline a\n0 2 가").length == 2_000_000
+  expect problem_in("length 1.999999\nline a\n0 2 가\nline b\n1 1.5 나")
+    == "2: this line runs past the song's length"
+}
+
 test "lines are put in order of time" {
   expect outline("line a\n3 4 나\nline b\n1 2 가") == "가1000-2000 / 나3000-4000"
 }
 
 test "syllables share a note equally, and punctuation isn't sung" {
   expect outline("line a\n0 1 “사랑 해~!”") == "사0-333 랑333-666 해666-1000"
+}
+
+test "an invisible character in a pasted lyric isn't sung" {
+  expect outline("line a\n0 1 사\u{200b}랑\u{2764}\u{fe0f}") == "사0-500 랑500-1000"
 }
 
 test "a dash holds a syllable through more notes" {
