@@ -79,7 +79,7 @@ test "the options choose the rules and the hold" with scenarios {
   })
 }
 
-test "a generated song's cue files and summaries are those of the plain model" (
+test "a generated song's cue files and review sheets are those of the plain model" (
   sample: Sample,
   settings: Settings,
 ) with scenarios {
@@ -94,8 +94,9 @@ test "a generated song's cue files and summaries are those of the plain model" (
     for singer in Singer.all {
       expected = model.expected(sample, singer, settings)
       expect read_file("out/{singer.name}.cues.csv") == expected.cue_file(settings.speed)
-      expect scenarios.holds(read_file("out/{singer.name}.review.txt"), expected.summary())
-      stdout += "{singer.name}: {expected.summary()}\n"
+      sheet = read_file("out/{singer.name}.review.txt") else panic("it was saved")
+      expect model.without_hangul(sheet) == expected.sheet
+      stdout += "{singer.name}: {expected.summary}\n"
     }
 
     expect outcome == CommandResult { stdout }

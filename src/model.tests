@@ -1,6 +1,6 @@
 // A slow, plain version of the program, written from README.md and NOTES.md. It shares no code with
 // the real one, and has to stay that way. A shape or a drawing is one letter, and a dash is none.
-import ./samples { Sample, Singer, Timed }
+import ./samples { Sample, Singer, Timed, TimedLine }
 
 pub const cast_text = """
   character a
@@ -46,11 +46,11 @@ pub table Rule | ending: Str | next: Str | outcome: Str | shapes: Str {
   b_closes     | "ㅂ"        | "ㅇ"      | "ㅁ ㅇ"      | "M-"
 }
 
-pub table Speed | text: Str | frames: Int | seconds: Int {
-  limited       | "8"       | 8           | 1
-  on_twos       | "12.5"    | 25          | 2
-  film          | "24"      | 24          | 1
-  television    | "29.97"   | 30_000      | 1001
+pub table Speed | text: Str | frames: Int | seconds: Int | shown: Str {
+  limited       | "8"       | 8           | 1            | "8"
+  on_twos       | "12.5"    | 25          | 2            | "25/2"
+  film          | "24"      | 24          | 1            | "24"
+  television    | "29.97"   | 30_000      | 1001         | "30000/1001"
 }
 
 pub type SmallHold = Int where 1 <= it <= 3
@@ -83,8 +83,14 @@ const glide = 1
 const vowel = 2
 const ending = 3
 
-// `drawn` has a drawing for each place, and `counts` how many frames it gets.
-data Mouth { drawn: List<u8>, closures: List<Int>, start: Int, end: Int, counts: List<Int> }
+data Mouth {
+  shapes: List<u8>,   // The table's shape for each place.
+  drawn: List<u8>,    // The singer's drawing for it.
+  counts: List<Int>,  // How many frames it gets.
+  closures: List<Int>,
+  start: Int,
+  end: Int,
+}
 
 fn Mouth.spare(self) -> Int { @end - @start - 1 - @closures.size }
 
@@ -106,11 +112,12 @@ fn mouths_for(line: [Timed], singer: Singer, settings: Settings) -> List<Mouth> 
 
     if drawn[ending] == drawn[vowel] { drawn[ending] = '-' }
     mouths.push(Mouth {
+      shapes: shapes[i],
       drawn,
+      counts: [0, 0, 0, 0],
       closures: [opening, ending].filter(place => shapes[i][place] == 'M'),
       start: settings.frames_until(timed.start),
       end: settings.frames_until(timed.end),
-      counts: [0, 0, 0, 0],
     })
   }
 
@@ -159,54 +166,110 @@ fn Mouth.deal_frames(edit self, hold: Int, lips_are_closed: Bool) {
   @counts[vowel] += left
 }
 
-fn Mouth.is_simplified(self) -> Bool {
-  any place in 0..4 { @drawn[place] != '-' and @counts[place] == 0 }
+fn Mouth.shown(self) -> List<u8> {
+  [opening, glide, vowel, ending].flat_map(place => List.filled(@counts[place], @drawn[place]))
 }
 
-// A closure without a frame isn't lost if the lips are closed on the frame beside it.
-fn Mouth.needs_checking(self, frames: [u8], closed: u8) -> Bool {
-  @counts[vowel] == 0 or @closures.any(place => {
-    @counts[place] == 0 and frames.get(if place == opening { @start - 1 } else { @end }) != closed
+// A remark on each drawing that got no frames. A closure isn't lost if the lips are closed on the
+// frame beside it.
+fn Mouth.cuts(self, frames: [u8], closed: u8) -> List<Text> {
+  [opening, glide, vowel, ending].filter_map(place => {
+    if @drawn[place] == '-' or @counts[place] > 0 { return none }
+    if place == vowel { return "CHECK: no frame for the vowel" }
+    if not @closures.has(place) { return "dropped {Char(@shapes[place])}" }
+    if frames.get(if place == opening { @start - 1 } else { @end }) == closed {
+      "closure shared with the frame beside it"
+    } else {
+      "CHECK: no frame for a closure"
+    }
   })
 }
 
-// A singer's drawing on every frame, and the counts at the top of their review sheet.
-pub data Expected { frames: List<u8>, syllables: Int, simplified: Int, to_check: Int }
+fn Mouth.row(self, own_start: Int, cuts: [Text]) -> Text {
+  runs = @shown().chunks_by(letter => letter).map(run => "{Char(run[0])}:{run.size}")
+  var remarks = copy cuts
+  if @start == own_start - 1 { remarks.insert(0, "starts a frame early") }
+  if @start == own_start + 1 { remarks.insert(0, "starts a frame late") }
+  "{range_text(@start, @end)} {runs.join(" ")} {remarks.join("; ")}"
+}
+
+fn range_text(start: Int, end: Int) -> Text {
+  if end == start { "none" } else if end == start + 1 { "{start}" } else { "{start}-{end - 1}" }
+}
+
+fn as_seconds(milliseconds: Int) -> Text {
+  "{milliseconds / 1000}.{(milliseconds % 1000).zero_pad(3)}"
+}
+
+fn heading(line: TimedLine, settings: Settings) -> Text {
+  times = [line.start(), line.end()].map(time => as_seconds((time + 500) / 1000)).join("-")
+  frames = range_text(settings.frames_until(line.start()), settings.frames_until(line.end()))
+  "{times} s, frames {frames}, sung by {line.singers.text.replace(" ", " and ")}:"
+}
+
+fn substitutions(mouths: [Mouth], singer: Singer) -> List<Text> {
+  all_shapes.bytes.sorted().filter_map(shape => {
+    drawn = drawing(singer, shape)
+    if drawn == shape or not mouths.any(mouth => mouth.shapes.has(shape)) { return none }
+    "{Char(shape)} is {if drawn == '-' { "left out" } else { "shown as {Char(drawn)}" }}."
+  })
+}
+
+// A singer's drawing on every frame, their summary, and their review sheet without its Hangul.
+pub data Expected { frames: List<u8>, summary: Text, sheet: List<Text> }
 
 pub fn expected(sample: Sample, singer: Singer, settings: Settings) -> Expected {
   var frames = List.filled(settings.frames_until(sample.length()), resting(singer))
-  var all = sample.lines()
-    .filter(line => line.singers.include(singer))
-    .flat_map(line => mouths_for(line.syllables, singer, settings))
+  lines = sample.listed().sorted_by(line => line.start())
+  var mouths = lines.map(line => {
+    if line.singers.include(singer) { mouths_for(line.syllables, singer, settings) } else { [] }
+  })
+
   closed = drawing(singer, 'M')
-  for edit mouth in all {
-    mouth.deal_frames(settings.hold, frames.get(mouth.start - 1) == closed)
-    shown = [opening, glide, vowel, ending].flat_map(
-      place => List.filled(mouth.counts[place], mouth.drawn[place])
-    )
-    for offset, letter in shown { frames[mouth.start + offset] = letter }
+  for edit line in mouths {
+    for edit mouth in line {
+      mouth.deal_frames(settings.hold, frames.get(mouth.start - 1) == closed)
+      for offset, letter in mouth.shown() { frames[mouth.start + offset] = letter }
+    }
   }
 
-  Expected {
-    frames,
-    syllables: all.size,
-    simplified: all.count(mouth => mouth.is_simplified()),
-    to_check: all.count(mouth => mouth.needs_checking(frames, closed)),
+  all = mouths.flat_map(line => line)
+  summary = summary_of(frames.size, all.map(mouth => mouth.cuts(frames, closed)))
+  rate = "Frames a second: {settings.speed.shown}. Hold: {settings.hold}."
+  var sheet = ["Review sheet for {singer.name}", summary, rate] + substitutions(all, singer)
+  for at, line in lines {
+    sheet.push(heading(line, settings))
+    if line.singers.include(singer) { sheet.push("frames written sung letters shapes remarks") }
+    for i, mouth in mouths[at] {
+      own_start = settings.frames_until(line.syllables[i].start)
+      sheet.push(mouth.row(own_start, mouth.cuts(frames, closed)))
+    }
   }
+
+  Expected { frames, summary, sheet: without_hangul(sheet.join("\n")) }
+}
+
+// `cuts` has each syllable's remarks.
+fn summary_of(frames: Int, cuts: [List<Text>]) -> Text {
+  sizes = "{frames.with_noun("frame", "frames")}, {cuts.size.with_noun("syllable", "syllables")}"
+  simplified = cuts.count(remarks => not remarks.is_empty())
+  to_check = cuts.count(remarks => remarks.any(remark => remark.starts_with("CHECK")))
+  "{sizes}, {simplified} simplified, {to_check} to check"
+}
+
+// A sheet's lines, with neither their Hangul nor their layout. review.tests checks those.
+pub fn without_hangul(sheet: Str) -> List<Text> {
+  sheet.lines()
+    .filter(line => not line.is_blank())
+    .map(line => line.words().filter(word => word.bytes.is_ascii()).join(" "))
 }
 
 pub fn Expected.cue_file(self, speed: Speed) -> Text {
   var file = "frame,seconds,shape\n"
   for frame, letter in @frames {
     milliseconds = (2000 * frame * speed.seconds + speed.frames) / (2 * speed.frames)
-    file += "{frame},{milliseconds / 1000}.{(milliseconds % 1000).zero_pad(3)},{Char(letter)}\n"
+    file += "{frame},{as_seconds(milliseconds)},{Char(letter)}\n"
   }
 
   file
-}
-
-pub fn Expected.summary(self) -> Text {
-  sizes =
-    "{@frames.size.with_noun("frame", "frames")}, {@syllables.with_noun("syllable", "syllables")}"
-  "{sizes}, {@simplified} simplified, {@to_check} to check"
 }
