@@ -38,13 +38,23 @@ spec fn fits_line(fitted: [Fitted], line: Line, character: Character, style: Sty
     own = spans.nearest(line.syllables[i], style.rate)
     syllable.plan.is_for(line, i, character, style)
       and spans.stays_near(syllable.span, own, syllable.plan.poses.frames_needed())
-      and (i == 0 or fitted[i - 1].span.end <= syllable.span.start)
+      and (i == 0 or syllable.follows(fitted[i - 1], style.rate))
   }
 
   is_each_fitted and every frame: Frame {
     spans.is_sung_at(frame, line, style.rate)
       == any syllable in fitted { syllable.span.start <= frame < syllable.span.end }
   }
+}
+
+// A syllable comes after the one before it. If they touch, either lends a frame that the other
+// needs.
+spec fn Fitted.follows(self, before: Fitted, rate: Rate) -> Bool {
+  joint = rate.frame_at(@plan.written.start)
+  need_before = before.plan.poses.frames_needed()
+  before.span.end <= @span.start
+    and (rate.frame_at(before.plan.written.end) != joint
+      or spans.have_lent(before.span, need_before, @span, @plan.poses.frames_needed(), joint))
 }
 
 // The plan follows from syllable `i` by the rules, the table and the character's drawings.

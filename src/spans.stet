@@ -35,6 +35,21 @@ pub spec fn stays_near(span: Span, own: Span, need: Int) -> Bool {
     and min(need, own_size) <= size <= max(need, own_size)
 }
 
+// Whether, of two syllables that touch at the frame `joint`, one that's still short has had a frame
+// from the other, or the other has none to spare.
+pub spec fn have_lent(
+  first: Span,
+  first_need: Int,
+  next: Span,
+  next_need: Int,
+  joint: Int,
+) -> Bool {
+  first_spare = first.end - first.start - first_need
+  next_spare = next.end - next.start - next_need
+  (first_spare <= 0 or next_spare >= 0 or next.start == joint - 1)
+    and (first_spare >= 0 or next_spare <= 0 or next.start == joint + 1)
+}
+
 // `needs` has the number of essential shapes in each syllable.
 pub fn place(line: Line, needs: [Size], rate: Rate) -> List<Span> {
   require needs.size == line.syllables.size
@@ -48,6 +63,12 @@ pub fn place(line: Line, needs: [Size], rate: Rate) -> List<Span> {
 
   claim every i, syllable in line.syllables {
     stays_near(result[i], nearest(syllable, rate), needs[i])
+  }
+
+  claim every i in 1..result.size {
+    joint = rate.frame_at(line.syllables[i].start)
+    rate.frame_at(line.syllables[i - 1].end) != joint
+      or have_lent(result[i - 1], needs[i - 1], result[i], needs[i], joint)
   }
 
   // Nothing is borrowed from outside the line.
@@ -91,11 +112,8 @@ fn borrow(own: [Span], needs: [Size], line: Span) -> List<Span> {
 
   // A syllable that's still short has had a frame from each neighbor that has one to spare.
   claim every i in 1..own.size {
-    spare_before = result[i - 1].size() - needs[i - 1]
-    spare_after = result[i].size() - needs[i]
     own[i - 1].end != own[i].start
-      or ((spare_before <= 0 or spare_after >= 0 or result[i].start == own[i].start - 1)
-        and (spare_before >= 0 or spare_after <= 0 or result[i].start == own[i].start + 1))
+      or have_lent(result[i - 1], needs[i - 1], result[i], needs[i], own[i].start)
   }
 
   var spans = copy own
