@@ -96,6 +96,9 @@ pub fn Rate.frame_at(self, time: Time) -> Frame {
   // It's never more than half a frame out, however late in the song.
   claim 2 * (result * @seconds * second - time * @frames).abs() <= @seconds * second
 
+  // Nor is it ever as much as half a frame early.
+  claim 2 * (time * @frames - result * @seconds * second) < @seconds * second
+
   (2 * time * @frames + @seconds * second) / (2 * @seconds * second)
 }
 
