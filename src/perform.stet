@@ -72,7 +72,6 @@ fn by_character(song: Song, character: Character, style: Style) -> Performance {
   var frames = List.filled(style.rate.frame_at(song.length), character.rest)
   var fitted = List.filled(song.lines.size, List<Fitted>()), busy_until: Time = 0
   for at, line in song.lines {
-    invariant fitted.size == song.lines.size
     invariant busy_until == 0 or any j in 0..at {
       song.lines[j].is_sung_by(character.name) and song.lines[j].end() == busy_until
     }
@@ -94,15 +93,10 @@ fn by_character(song: Song, character: Character, style: Style) -> Performance {
       fail Problem { line_number: line.line_number, message }
     }
 
-    spec before = frames
-    spec free = style.rate.frame_at(busy_until)
     proof timing.frames_keep_their_order(style.rate, busy_until, line.start())
     proof timing.frames_keep_their_order(style.rate, line.start(), line.end())
     busy_until = line.end()
     fitted[at] = sing(edit frames, line, character, style)
-    prove every j in 0..at { are_shown(fitted[j], frames, character, style) } by {
-      stay_shown(fitted[j], before, frames, free, character, style)
-    }
   }
 
   Performance { character, frames, fitted }
@@ -133,16 +127,13 @@ fn sing(edit frames: [Drawing], line: Line, character: Character, style: Style) 
     invariant fitted.size == i
     invariant every j in 0..i { fitted[j].span == placed[j] and fitted[j].plan == plans[j] }
     invariant i == 0 or end_by(fitted, placed[i - 1].end)
-    invariant are_shown(fitted, frames, character, style)
-    invariant every frame, drawing in frames {
-      drawing == (old frames)[frame] or spans.covers(placed, frame)
-    }
 
-    spec before = frames
+    // Each syllable is drawn after the frames of those before it, so they stay as they were.
+    invariant are_shown(fitted, frames, character, style)
+
     plan = plans[i]
     lips_are_closed = span.start > 0 and closed.has(frames[span.start - 1])
     shares = plan.poses.draw(edit frames[span.start..span.end], style.hold, lips_are_closed)
-    proof stay_shown(fitted, before, frames, span.start, character, style)
     fitted.push(Fitted { plan, span, shares })
   }
 

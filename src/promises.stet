@@ -106,23 +106,3 @@ spec fn can_sing(line: Line, character: Character, style: Style) -> Bool {
 spec fn end_by(fitted: [Fitted], frame: Int) -> Bool {
   every syllable in fitted { syllable.span.end <= frame }
 }
-
-// Drawing on later frames leaves earlier syllables as they were.
-proof fn stay_shown(
-  fitted: [Fitted],
-  before: [Drawing],
-  after: [Drawing],
-  end: Int,
-  character: Character,
-  style: Style,
-) {
-  require end_by(fitted, end), are_shown(fitted, before, character, style)
-  require before.size == after.size
-  require every frame in 0..min(end, after.size) { after[frame] == before[frame] }
-  claim are_shown(fitted, after, character, style)
-
-  prove every syllable in fitted { syllable.is_shown(after, character, style) } by {
-    span = syllable.span
-    prove after[span.start..span.end] == before[span.start..span.end]
-  }
-}

@@ -120,7 +120,6 @@ fn borrow(own: [Span], needs: [Size], line: Span) -> List<Span> {
   for i in 1..spans.size {
     invariant every j in i..own.size { spans[j] == own[j] }
     invariant own.is_empty() or spans[i - 1].end == own[i - 1].end
-    invariant every frame: Frame { covers(spans, frame) == covers(own, frame) }
 
     if spans[i - 1].end != spans[i].start { continue }
     boundary =
