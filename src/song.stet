@@ -25,8 +25,19 @@ pub data Song { length: Time, lines: List<Line> }
 
 pub fn Syllable.runs_into(self, next: Syllable) -> Bool { @end == next.start }
 
-pub fn Line.start(self) -> Time { @syllables[0].start }
-pub fn Line.end(self) -> Time { @syllables[@syllables.size - 1].end }
+pub fn Line.start(self) -> Time {
+  claim every syllable in @syllables { result <= syllable.start }
+  claim any syllable in @syllables { result == syllable.start }
+
+  @syllables[0].start
+}
+
+pub fn Line.end(self) -> Time {
+  claim every syllable in @syllables { syllable.end <= result }
+  claim any syllable in @syllables { syllable.end == result }
+
+  @syllables[@syllables.size - 1].end
+}
 
 pub fn Line.is_sung_by(self, name: Str) -> Bool {
   claim result == (@singers.has(name) or @singers.has("all"))
