@@ -42,3 +42,5 @@ SPEC.md is a brief, so these were decided without the owner.
 - Only the first mistake is reported.
 - Each file is replaced whole or not at all, but a failed save can leave some singers' old files.
   Other files in the folder are left alone, including those of a character who has left the cast.
+- A run whose output would replace one of its input files saves nothing, and exits with 2.
+- Two runs that write to the same folder take turns.
