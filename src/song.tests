@@ -47,6 +47,11 @@ test "a dash holds a syllable through more notes" {
   expect outline("line a\n0 1 밤\n1 2 -\n2.5 3 -\n3 4 에") == "밤0-3000 에3000-4000"
 }
 
+test "a dash can't keep a mouth open through a pause, where someone else may be singing" {
+  expect problem_in("line a\n0 1 밤\n5 6 -\nline b\n2 4 오")
+    == "3: `-` can't hold a syllable across a pause: close the gap, or write what's sung here"
+}
+
 test "a short gap is sung through, but only within a line" {
   notes = "line a\n0 0.9 가\n1 1.899 나\n2 2.95 다\nline a\n3 4 라"
   expect outline(notes) == "가0-1000 나1000-1899 다2000-2950 / 라3000-4000"
