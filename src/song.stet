@@ -88,6 +88,20 @@ fn read_line(section: Section, legato: Time) -> Line {
 }
 
 fn add_note(edit syllables: List<Syllable>, note: Statement, legato: Time) {
+  // A pause stays silent: nothing above it is stretched, and nothing below it starts early.
+  claim if succeeds
+      and (old syllables).last() is some(above)
+      and timing.read_time(note.words[0]) is some(resumes)
+      and resumes - above.end > legato {
+    every i, syllable in syllables {
+      if i < (old syllables).size {
+        syllable == (old syllables)[i]
+      } else {
+        resumes <= syllable.start
+      }
+    }
+  }
+
   if note.words.size < 3 { fail note.problem("expected a note, as in `1.5 2.25 사`") }
   start = read_time(note, note.words[0])
   end = read_time(note, note.words[1])
