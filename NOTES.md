@@ -9,6 +9,8 @@ SPEC.md is a brief, so these were decided without the owner.
   and only by taking it from a syllable beside it in the same line.
 - **Which wins a single frame, the closure or the vowel?** The closure, unless the lips were closed
   on the frame before. Otherwise a fast 마마마마 would never open the mouth.
+- **What does a `-` after a pause mean?** It's refused, since the mouth has to rest in the pause. It
+  could instead rest there and then take up the vowel again.
 - **What about English words in the lyrics?** They're refused, and have to be respelled in Hangul.
 - **How long can a song be?** Times go up to 24 hours and frame rates from 1 to 1,000, so that the
   arithmetic is exact.

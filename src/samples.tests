@@ -105,7 +105,8 @@ fn Part.timed(self, earliest: Int, legato: Legato) -> TimedLine {
     }
 
     if note.held is some(beat) {
-      held_from = now + (beat.gap?.time else 0)
+      // A hold after a pause is a mistake, so its gap is cut to the longest that's sung through.
+      held_from = now + min(beat.gap?.time else 0, legato.time)
       now = held_from + beat.length.time
       text += "{as_seconds(held_from)} {as_seconds(now)} -\n"
       syllables[syllables.size - 1].end = now

@@ -114,12 +114,19 @@ fn add_note(edit syllables: List<Syllable>, note: Statement, legato: Time) {
       fail note.problem("this note starts before the one above ends")
     }
 
+    is_pause = start - previous.end > legato
     if is_held {
+      if is_pause {
+        fail note.problem(
+          "`-` can't hold a syllable across a pause: close the gap, or write what's sung here"
+        )
+      }
+
       previous.end = end
       return
     }
 
-    if start - previous.end <= legato { previous.end = start }
+    if not is_pause { previous.end = start }
   } else if is_held {
     fail note.problem("`-` holds a syllable, but this line has none yet")
   }

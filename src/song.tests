@@ -1,4 +1,4 @@
-import ./samples { Sample, Singer }
+import ./samples { Gap, Legato, Sample, Singer }
 
 // Lists each line's syllables, with their times in milliseconds.
 fn outline(text: Str) -> Text {
@@ -44,12 +44,24 @@ test "an invisible character in a pasted lyric isn't sung" {
 }
 
 test "a dash holds a syllable through more notes" {
-  expect outline("line a\n0 1 밤\n1 2 -\n2.5 3 -\n3 4 에") == "밤0-3000 에3000-4000"
+  expect outline("line a\n0 1 밤\n1 2 -\n2.1 3 -\n3 4 에") == "밤0-3000 에3000-4000"
+  expect outline("legato 0.5\nline a\n0 1 밤\n1 2 -\n2.5 3 -\n3 4 에") == "밤0-3000 에3000-4000"
 }
 
 test "a dash can't keep a mouth open through a pause, where someone else may be singing" {
   expect problem_in("line a\n0 1 밤\n5 6 -\nline b\n2 4 오")
     == "3: `-` can't hold a syllable across a pause: close the gap, or write what's sung here"
+}
+
+test "a dash is refused just when its gap is longer than the legato" {
+  gap = each(Gap.all)
+  legato = each(Legato.all)
+  problem = problem_in("line a\n0 1 밤\n1.{gap.time.zero_pad(6)} 2 -\n{legato.text}")
+  expect if gap.time <= legato.time {
+    problem == "none"
+  } else {
+    problem.starts_with("3: `-` can't")
+  }
 }
 
 test "a short gap is sung through, but only within a line" {
