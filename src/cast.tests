@@ -30,6 +30,10 @@ test "`show` comes before a drawing of the same name" {
   expect shown(read("character 미나\nshow A = O\nrest A\nshapes A\nshapes O")[0], "A") == "O"
 }
 
+test "a comment's words aren't drawings, even with no space before it" {
+  expect read("character a\nshapes A O# no M yet\nrest A")[0].drawings == ["A", "O"]
+}
+
 test "the first substitute wins, and its own substitutes aren't tried" {
   character = read("character a\nshapes A O\nrest A")[0]
   expect shown(character, "EO EU") == "O -"
