@@ -60,7 +60,7 @@ fn Character.own_drawing(self, shape: Str) -> Drawing? {
 }
 
 pub fn read(text: Str) -> List<Character> {
-  statements = source.statements(text)
+  statements = source.statements(text, names_shapes: true)
   if statements.is_empty() {
     fail Problem { line_number: none, message: "the cast is empty" }
   }

@@ -34,6 +34,12 @@ test "a comment's words aren't drawings, even with no space before it" {
   expect read("character a\nshapes A O# no M yet\nrest A")[0].drawings == ["A", "O"]
 }
 
+test "a shape's name may have a # in the middle, in the table and in the cast" {
+  table = mouths.read("closure M\nopening ㅁ = M\nsubstitute A#1 = O#2# round")
+  character = read("character a\nshapes O#1 O#2\nrest O#1")[0]
+  expect character.drawing_for("A#1", table) == 1
+}
+
 test "the first substitute wins, and its own substitutes aren't tried" {
   character = read("character a\nshapes A O\nrest A")[0]
   expect shown(character, "EO EU") == "O -"

@@ -56,7 +56,7 @@ pub fn Table.substitutes_for(self, shape: Str) -> List<Text> {
 
 pub fn read(text: Str) -> Table {
   var mouths = Table {}, closure_lines = List<Statement>()
-  for statement in source.statements(text) {
+  for statement in source.statements(text, names_shapes: true) {
     keyword = statement.words[0]
     if Place.from_name(keyword) is some(place) {
       mouths.add_letters(statement, place)

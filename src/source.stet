@@ -23,8 +23,9 @@ pub fn Statement.letter(self, word: Str, place: Place) -> Char {
   fail @problem("`{word}` isn't {place.noun}")
 }
 
-// Leaves out blank lines, and comments, which start with a word that starts with #.
-pub fn statements(text: Str) -> List<Statement> {
+// Leaves out blank lines and comments. In a file that `names_shapes`, a # in the middle of a word
+// is part of a name, such as mouth#1. Any other starts a comment.
+pub fn statements(text: Str, names_shapes: Bool = false) -> List<Statement> {
   // Some systems save a syllable block as its separate letters. This joins them.
   composed = unicode.nfc(text.trim_prefix("\u{feff}"))
   var found = List<Statement>()
@@ -32,7 +33,9 @@ pub fn statements(text: Str) -> List<Statement> {
     var words = List<Text>()
     for word in unicode.words(line) {
       if word.starts_with("#") { break }
-      words.push(word)
+      kept = if names_shapes { word.trim_chars("#") } else { word.cut('#').0 }
+      words.push(kept)
+      if kept != word { break }
     }
 
     if words.size > 0 { found.push(Statement { line_number: index + 1, words }) }
@@ -59,7 +62,7 @@ pub fn sections(all: [Statement], keyword: Str) -> List<Section> {
   found
 }
 
-expect statements("\u{feff}a  b#1 # c\r\n\n# d\n\t\u{1112}\u{1161}\u{11ab}\u{3000}e") == [
+expect statements("\u{feff}a  b#1 # c\r\n\n# d\n\t\u{1112}\u{1161}\u{11ab}\u{3000}e", true) == [
   Statement { line_number: 1, words: ["a", "b#1"] },
   Statement { line_number: 4, words: ["한", "e"] },
 ]

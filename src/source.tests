@@ -18,6 +18,7 @@ data Row { words: List<Word>, comment: Comment }
 
 test "a file's statements are its lines' words, with nothing from their comments" (
   rows: List<Row>,
+  names_shapes: Bool,
 ) {
   var text = "", expected = List<Statement>()
   for index, row in rows {
@@ -26,5 +27,5 @@ test "a file's statements are its lines' words, with nothing from their comments
     if words.size > 0 { expected.push(Statement { line_number: index + 1, words }) }
   }
 
-  expect statements(text) == expected
+  expect statements(text, names_shapes) == expected
 }
