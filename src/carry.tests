@@ -31,6 +31,10 @@ test "only the supplied rules are used" {
   expect sung("ㅂ ㄴ = ㅁ ㄴ", "0 1 입는밤에") == "임는밤에"
 }
 
+test "rules whose lines end with a carriage return aren't lost in the first comment" {
+  expect sung(standard.replace("\n", "\r"), "0 1 밤에") == "바메"
+}
+
 test "a rule's outcome doesn't set off another rule" {
   expect sung("ㅂ ㄴ = ㅁ ㄴ\nㅁ ㄴ = - ㅁ", "0 1 입는") == "임는"
 }

@@ -47,6 +47,10 @@ test "a comment isn't sung, even with no space before it" {
   expect outline("line a\n0 1 아{each("# 밤 장면", "#밤 장면")}") == "아0-1000"
 }
 
+test "a note after a pasted line separator isn't lost in the comment above it" {
+  expect outline("line a\n0 1 아 # soft\u{2028}1 2 밤") == "아0-1000 밤1000-2000"
+}
+
 test "a dash holds a syllable through more notes" {
   expect outline("line a\n0 1 밤\n1 2 -\n2.1 3 -\n3 4 에") == "밤0-3000 에3000-4000"
   expect outline("legato 0.5\nline a\n0 1 밤\n1 2 -\n2.5 3 -\n3 4 에") == "밤0-3000 에3000-4000"
