@@ -1,4 +1,4 @@
-// Generated files, with every way to write a comment.
+// Generated files, with every way to write a comment and to end a line.
 table Word | text: Str {
   time     | "1.5"
   lyric    | "밤!"
@@ -14,7 +14,19 @@ table Comment | text: Str {
   empty       | "#"
 }
 
-data Row { words: List<Word>, comment: Comment }
+// These are all that Unicode says have to end a line.
+table Break    | text: Str {
+  lf           | "\n"
+  crlf         | "\r\n"
+  cr           | "\r"
+  vertical_tab | "\u{b}"
+  form_feed    | "\u{c}"
+  next_line    | "\u{85}"
+  line         | "\u{2028}"
+  paragraph    | "\u{2029}"
+}
+
+data Row { words: List<Word>, comment: Comment, end: Break }
 
 test "a file's statements are its lines' words, with nothing from their comments" (
   rows: List<Row>,
@@ -23,7 +35,9 @@ test "a file's statements are its lines' words, with nothing from their comments
   var text = "", expected = List<Statement>()
   for index, row in rows {
     words: List<Text> = row.words.map(word => "{word.text}")
-    text += "{words.join(" ")}{row.comment.text}\n"
+
+    // The indent keeps one line's CR apart from an empty line's LF.
+    text += " {words.join(" ")}{row.comment.text}{row.end.text}"
     if words.size > 0 { expected.push(Statement { line_number: index + 1, words }) }
   }
 
