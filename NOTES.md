@@ -25,6 +25,7 @@ SPEC.md is a brief, so these were decided without the owner.
 6. A mistake in my files is reported, and leaves the cue files that I had as they were.
 
 ## Other rules
+- Any of Unicode's line breaks ends a line of a file, including a CR by itself.
 - A time is read to the microsecond. One that's halfway between two frames goes to the later one,
   and the song's length is rounded in the same way.
 - 23.976, 23.98, 29.97, 47.952, 47.95, 59.94 and 119.88 mean television's exact rates, in 1,001ths,

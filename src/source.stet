@@ -29,7 +29,7 @@ pub fn statements(text: Str, names_shapes: Bool = false) -> List<Statement> {
   // Some systems save a syllable block as its separate letters. This joins them.
   composed = unicode.nfc(text.trim_prefix("\u{feff}"))
   var found = List<Statement>()
-  for index, line in composed.lines() {
+  for index, line in split_lines(composed) {
     var words = List<Text>()
     for word in unicode.words(line) {
       if word.starts_with("#") { break }
@@ -42,6 +42,16 @@ pub fn statements(text: Str, names_shapes: Bool = false) -> List<Statement> {
   }
 
   found
+}
+
+// A line break that went unseen would let a comment swallow the lines below it.
+fn split_lines(text: Str) -> List<Text> {
+  var unified = text.replace("\r\n", "\n")
+  for other in "\r\u{b}\u{c}\u{85}\u{2028}\u{2029}".chars {
+    unified = unified.replace("{other}", "\n")
+  }
+
+  unified.lines().map(line => "{line}")
 }
 
 // A heading, and the statements between it and the next.
