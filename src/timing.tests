@@ -33,6 +33,10 @@ test "television's rates are exact, with or without trailing zeros" {
 
 expect read_rate("2997/100") == Rate { frames: 2997, seconds: 100 }
 
+test "a rate that's written out to many places is accepted" {
+  expect read_rate(each("29.97003", "23.976024", "59.94006", "33.333333")) is not none
+}
+
 test "what isn't a rate is refused" {
   expect read_rate(each("", "0", "0.5", "-24", "1001", "24/0", "0/0", "24/", "fast")) is none
 }
