@@ -37,6 +37,18 @@ test "a rate that's written out to many places is accepted" {
   expect read_rate(each("29.97003", "23.976024", "59.94006", "33.333333")) is not none
 }
 
+type Millionths = Int where 1_000_000 <= it <= 1_000_000_000
+
+test "every rate from 1 to 1,000 is read as it's written, or as television's" (
+  written: Millionths,
+) {
+  rate = read_rate("{written / 1_000_000}.{(written % 1_000_000).zero_pad(6)}")
+    else panic("it's in range")
+  error = (rate.frames * 1_000_000 - written * rate.seconds).abs()
+  expect error == 0 or (rate.seconds == 1001 and error < 5000 * rate.seconds)
+  expect (rate.start_of(rate.frame_at(86_400 * second)) - 86_400 * second).abs() <= second / 2 + 1
+}
+
 test "what isn't a rate is refused" {
   expect read_rate(each("", "0", "0.5", "-24", "1001", "24/0", "0/0", "24/", "fast")) is none
 }
