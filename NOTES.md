@@ -26,8 +26,8 @@ SPEC.md is a brief, so these were decided without the owner.
 
 ## Other rules
 - Any of Unicode's line breaks ends a line of a file, including a CR by itself.
-- A time is read to the microsecond. One that's halfway between two frames goes to the later one,
-  and the song's length is rounded in the same way.
+- A time or a rate is read to six places, and any more are ignored. A time that's halfway between
+  two frames goes to the later one, and the song's length is rounded in the same way.
 - 23.976, 23.98, 29.97, 47.952, 47.95, 59.94 and 119.88 mean television's exact rates, in 1,001ths,
   with or without trailing zeros.
 - Lines may be listed in any order, and different singers' lines may overlap. One singer's may not.

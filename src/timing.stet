@@ -13,7 +13,8 @@ pub type Time = Int where 0 <= it <= max_seconds * second
 // Frame 0 starts with the song.
 pub type Frame = Int where 0 <= it <= max_seconds * max_frames_per_second
 
-type RateTerm = Int where 1 <= it <= max_frames_per_second * 1000
+// This is enough for any rate that's written to six places.
+type RateTerm = Int where 1 <= it <= max_frames_per_second * 1_000_000
 
 // So many frames in so many seconds, such as 30,000 in 1,001.
 pub data Rate { frames: RateTerm, seconds: RateTerm }
@@ -99,7 +100,7 @@ pub fn Rate.frame_at(self, time: Time) -> Frame {
   // Nor is it ever as much as half a frame early.
   claim 2 * (time * @frames - result * @seconds * second) < @seconds * second
 
-  (2 * time * @frames + @seconds * second) / (2 * @seconds * second)
+  Frame((2 * i128(time) * @frames + @seconds * second) / (2 * @seconds * second))
 }
 
 // Returns when a frame starts, in microseconds.
