@@ -170,6 +170,18 @@ test "output that can't be saved exits with 3" with scenarios {
   })
 }
 
+test "a disk that fills up partway leaves all the earlier files alone" with scenarios {
+  with_tool(() => {
+    expect run_command("{inputs} -o out --fps 4").exit_code == 0
+    before = saved_files()
+
+    // There's room for one singer's cues at this rate, but not for both.
+    scenarios.main_host().edit_disk(disk => { disk.free_bytes = 3000 })
+    expect run_command("{inputs} -o out --fps 100").exit_code == 3
+    expect saved_files() == before
+  })
+}
+
 test "each file is replaced whole or not at all, whenever a run is cut short" with scenarios {
   set_time_limit(120s)
   with_tool(() => {
