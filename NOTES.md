@@ -12,6 +12,9 @@ SPEC.md is a brief, so these were decided without the owner.
 - **What does a `-` after a pause mean?** It's refused, since the mouth has to rest in the pause. It
   could instead rest there and then take up the vowel again.
 - **What about English words in the lyrics?** They're refused, and have to be respelled in Hangul.
+- **Do all the singers' files have to change at once?** They don't. A kill or a disk error while
+  they're being put in place can leave some old and some new, until the command is run again. A new
+  folder for each run would rule that out.
 - **How long can a song be?** Times go up to 24 hours and frame rates from 1 to 1,000, so that the
   arithmetic is exact.
 
@@ -43,7 +46,8 @@ SPEC.md is a brief, so these were decided without the owner.
 - A character's name has only letters, digits, - and _, fits in 244 bytes, isn't `all`, and differs
   from the others by more than case. A character with no lines still gets both files.
 - Only the first mistake is reported.
-- Each file is replaced whole or not at all, but a failed save can leave some singers' old files.
-  Other files in the folder are left alone, including those of a character who has left the cast.
+- Each file is replaced whole or not at all. They're all written before any is put in place, up to
+  200 files or 64 MiB at a time, so a disk that fills up leaves the earlier ones as they were.
+- Other files in the folder are left alone, including those of a character who has left the cast.
 - A run whose output would replace one of its input files saves nothing, and exits with 2.
 - Two runs that write to the same folder take turns.

@@ -1,5 +1,6 @@
 // The mouthcues command: reads the animator's files, and saves each singer's.
 import cli
+import file_changes { SaveBatch, SaveOptions }
 import io
 import system
 import ./carry { Rules }
@@ -34,6 +35,9 @@ table Fault  | exit_code: u8 {
 
 data Failure { fault: Fault, message: Text }
 
+// Others may read a new file, as far as the umask allows.
+const ordinary_file = SaveOptions { mode: 0o666 }
+
 // Only `save` changes any file.
 claim never uses files except [files.read, save]
 claim never uses save except [run]
@@ -50,8 +54,7 @@ fn main() -> u8 {
 
 fn run(options: Options) {
   // Nothing is saved until every singer's frames have been worked out.
-  claim before io.save_with(_, _, _) { perform.by_cast returned _ }
-  claim before io.save(_, _, _) { perform.by_cast returned _ }
+  claim before file_changes.save_many(_) { perform.by_cast returned _ }
 
   // What's saved is what was worked out, at the rate and the hold that were asked for.
   claim before save(saved, _, saved_style, _) {
@@ -108,7 +111,13 @@ fn save(performances: [Performance], lyrics: Song, style: Style, options: Option
   claim never fails Failure { fault: :mistake, .. }
 
   // A file is only ever replaced whole, and none is removed.
-  claim never uses files except [files.read, io.make_folders, io.lock, io.save_with, io.save]
+  claim never uses files except [
+    files.read,
+    io.Folder.open_or_create,
+    io.Folder.lock,
+    file_changes.save_many,
+    SaveBatch.stage,
+  ]
 
   // Each singer's cues are written in turn, at the rate that they were worked out for.
   claim before cues.write(performance, rate, _) {
@@ -117,28 +126,31 @@ fn save(performances: [Performance], lyrics: Song, style: Style, options: Option
 
   claim if succeeds { cues.write.calls.size == performances.size }
 
-  folder = options.out.path()
+  out = options.out.path()
   for performance in performances {
-    refuse_to_replace_input(cues_path(folder, performance), options)
-    refuse_to_replace_input(review_path(folder, performance), options)
+    refuse_to_replace_input("{out}/{cues_name(performance)}", options)
+    refuse_to_replace_input("{out}/{review_name(performance)}", options)
   }
 
   // With the lock, two runs at once can't leave some singers from one and some from the other.
-  io.make_folders(folder)
-  _lock = io.lock("{folder}/")
-  for performance in performances {
-    io.save_with(cues_path(folder, performance), add => cues.write(performance, style.rate, add))
-    io.save(review_path(folder, performance), Review(performance, style).sheet(lyrics))
-  }
+  folder = io.Folder.open_or_create(out)
+  _lock = folder.lock()
+
+  // A batch's files are all written before any is put in place, in case the disk fills up.
+  file_changes.save_many(
+    batch => for performance in performances {
+      batch.stage(folder, cues_name(performance), ordinary_file, add => {
+        cues.write(performance, style.rate, add)
+      })
+
+      sheet = Review(performance, style).sheet(lyrics)
+      batch.stage(folder, review_name(performance), ordinary_file, add => add(sheet))
+    }
+  )
 }
 
-fn cues_path(folder: Path, performance: Performance) -> Path {
-  "{folder}/{performance.character.name}.cues.csv"
-}
-
-fn review_path(folder: Path, performance: Performance) -> Path {
-  "{folder}/{performance.character.name}.review.txt"
-}
+fn cues_name(performance: Performance) -> Text { "{performance.character.name}.cues.csv" }
+fn review_name(performance: Performance) -> Text { "{performance.character.name}.review.txt" }
 
 fn refuse_to_replace_input(output: Path, options: Options) {
   var inputs: List<cli.File> = [options.song, options.mouths, options.cast]

@@ -2,6 +2,7 @@
 # Runs the built program, $PROGRAM, on the example. It starts in an empty folder.
 set -eu
 example="$(dirname "$0")/../example"
+umask 022
 
 "$PROGRAM" "$example/song.txt" --mouths "$example/mouths.txt" --cast "$example/cast.txt" \
   --rules "$example/rules.txt" --out cues
@@ -11,6 +12,9 @@ for singer in mina joon bori; do
   test "$(wc -l < "cues/$singer.cues.csv")" -eq 289
   grep -qx "Review sheet for $singer" "cues/$singer.review.txt"
 done
+
+# The rest of the studio can read the files.
+test "$(ls -l cues/mina.* | cut -c1-10 | sort -u)" = "-rw-r--r--"
 
 # Mina closes her lips for 밤 while the others rest.
 grep -qx '12,0.500,M' cues/mina.cues.csv
