@@ -37,6 +37,19 @@ pub spec fn shows_minor(sounds: Sounds, shares: Shares) -> Bool {
     or (sounds.ending is not :closure and shares.ending > 0)
 }
 
+// Whether each minor shape has a whole hold or nothing. One is only dropped if the vowel can't
+// spare a hold, and the ending goes first, then the opening, and then the glide.
+pub spec fn drops_in_order(sounds: Sounds, shares: Shares, hold: Hold) -> Bool {
+  // Each of these is true from the first shape that's dropped.
+  at_glide = sounds.has_glide and shares.glide == 0
+  at_opening = at_glide or (sounds.opening is :minor and shares.opening == 0)
+  at_ending = at_opening or (sounds.ending is :minor and shares.ending == 0)
+  (not sounds.has_glide or shares.glide == if at_glide { 0 } else { hold })
+    and (sounds.opening is not :minor or shares.opening == if at_opening { 0 } else { hold })
+    and (sounds.ending is not :minor or shares.ending == if at_ending { 0 } else { hold })
+    and (not at_ending or shares.vowel < 2 * hold)
+}
+
 // `lips_are_closed` is about the frame before the syllable.
 pub fn share(sounds: Sounds, frames: Frame, hold: Hold, lips_are_closed: Bool) -> Shares {
   // Every frame is used, and only for shapes that the syllable has.
@@ -58,6 +71,10 @@ pub fn share(sounds: Sounds, frames: Frame, hold: Hold, lips_are_closed: Bool) -
 
   // The lips never stay shut through one syllable after another.
   claim if frames >= 2 or (frames == 1 and lips_are_closed) { result.vowel >= 1 }
+
+  // No consonant outstays its hold, and no minor shape flickers or is dropped without need.
+  claim result.opening <= hold and result.ending <= hold
+  claim drops_in_order(sounds, result, hold)
 
   // Nothing is dropped from a slow syllable.
   claim if frames >= 4 * hold {

@@ -185,6 +185,9 @@ pub spec fn Poses.are_drawn(
     and @keep_essentials(frames, hold)
     and @move_lips(frames, lips_are_closed)
     and @drop_none_if_slow(shares, hold)
+    and shares.opening <= hold
+    and shares.ending <= hold
+    and fit.drops_in_order(@sounds(), shares, hold)
 }
 
 // Fills a syllable's frames, and returns how it shared them. `lips_are_closed` is about the frame
