@@ -18,6 +18,10 @@ expect read(example).substitutes_for("A").is_empty()
 
 test "the example has every letter" { expect read(example).entries.size == 19 + 21 + 27 }
 
+test "a closure may be a shape that only an ending has" {
+  expect read("closure M P\nopening ㅁ = M\nending ㅂ = P").is_closure("P")
+}
+
 test "a letter that the table lacks is named" {
   expect shapes_in("closure M\nopening ㅁ = M\nvowel ㅏ = A", '맘') fails MissingLetter {
     place: :ending,

@@ -99,6 +99,7 @@ test "each mistake is reported with its line" {
   expect problem_in("line a\n0 x 가").starts_with("2: `x` isn't a time")
   expect problem_in("line a\n1 1 가") == "2: a note has to end after it starts"
   expect problem_in("line a\n0 2 가\n1 3 나") == "3: this note starts before the one above ends"
+  expect problem_in("line a\n0 3 가\n1 2 -") == "3: this note starts before the one above ends"
   expect problem_in("line a\n0 1 -") == "2: `-` holds a syllable, but this line has none yet"
   expect problem_in("line a\n0 1 오 baby").starts_with("2: `b` isn't a Hangul syllable")
   expect problem_in("line a\n0 1 ...") == "2: this note has no syllable"
