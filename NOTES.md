@@ -6,9 +6,13 @@ SPEC.md is a brief, so these were decided without the owner.
 - **Which file formats do the agency's tools need?** None is named. The inputs are plain text, the
   cue file is CSV with frames counted from 0, and the review sheet is plain text.
 - **May a syllable leave its note's frames to save a closure or a vowel?** By one frame at each end,
-  and only by taking it from a syllable beside it in the same line.
+  and only by taking it from a syllable beside it in the same line. So after `0 1 관`, the note
+  `1 1.01 밤` gets one frame and loses its vowel, while 관 keeps all four of its shapes. The review
+  sheet marks it. Borrowing more would save the vowel, but move the syllable further from its note.
 - **Which wins a single frame, the closure or the vowel?** The closure, unless the lips were closed
-  on the frame before. Otherwise a fast 마마마마 would never open the mouth.
+  on the frame before. Otherwise a fast 마마마마 would never open the mouth. The frame after
+  isn't looked at, so a one-frame 엄 in 엄마 loses its vowel, though 마 closes the lips anyway. The
+  review sheet marks that too. The vowel could win there.
 - **What does a `-` after a pause mean?** It's refused, since the mouth has to rest in the pause. It
   could instead rest there and then take up the vowel again.
 - **What about English words in the lyrics?** They're refused, and have to be respelled in Hangul.
@@ -33,6 +37,8 @@ SPEC.md is a brief, so these were decided without the owner.
   two frames goes to the later one, and the song's length is rounded in the same way.
 - 23.976, 23.98, 29.97, 47.952, 47.95, 59.94 and 119.88 mean television's exact rates, in 1,001ths,
   with or without trailing zeros.
+- Text is read with its letters joined (Unicode's NFC), so a name that was saved as separate letters
+  is written out joined, in file names and in cue files.
 - Lines may be listed in any order, and different singers' lines may overlap. One singer's may not.
 - Punctuation, symbols and spaces in a lyric are ignored, so endings are carried between words too.
 - Each pair of syllables gets at most one rule, which is chosen by the letters as they're written.
