@@ -1,26 +1,13 @@
 # Notes
 
 ## Open questions
-SPEC.md is a brief, so these were decided without the owner.
+The owner has settled the earlier ones. These two, about English words, were decided without them.
 
-- **Which file formats do the agency's tools need?** None is named. The inputs are plain text, the
-  cue file is CSV with frames counted from 0, and the review sheet is plain text.
-- **May a syllable leave its note's frames to save a closure or a vowel?** By one frame at each end,
-  and only by taking it from a syllable beside it in the same line. So after `0 1 관`, the note
-  `1 1.01 밤` gets one frame and loses its vowel, while 관 keeps all four of its shapes. The review
-  sheet marks it. Borrowing more would save the vowel, but move the syllable further from its note.
-- **Which wins a single frame, the closure or the vowel?** The closure, unless the lips were closed
-  on the frame before. Otherwise a fast 마마마마 would never open the mouth. The frame after
-  isn't looked at, so a one-frame 엄 in 엄마 loses its vowel, though 마 closes the lips anyway. The
-  review sheet marks that too. The vowel could win there.
-- **What does a `-` after a pause mean?** It's refused, since the mouth has to rest in the pause. It
-  could instead rest there and then take up the vowel again.
-- **What about English words in the lyrics?** They're refused, and have to be respelled in Hangul.
-- **Do all the singers' files have to change at once?** They don't. A kill or a disk error while
-  they're being put in place can leave some old and some new, until the command is run again. A new
-  folder for each run would rule that out.
-- **How long can a song be?** Times go up to 24 hours and frame rates from 1 to 1,000, so that the
-  arithmetic is exact.
+- **Does an apostrophe at a split belong to the word?** No, since it isn't between two letters of
+  its note. `it-` and then `'ll` is the word `itll`, and `ma'-` has no hyphen attached. To get
+  `it'll`, split it where there's no apostrophe, as in `i-` and `t'll`.
+- **What does the review sheet show for a letter that a Latin one replaced?** Nothing, since it
+  isn't sung. `f포` is shown as `f오`, and `럽v` as `러v`.
 
 ## Rules that always hold
 1. Every frame of the song has exactly one shape, and my character owns it.
@@ -30,8 +17,13 @@ SPEC.md is a brief, so these were decided without the owner.
 4. My singer's mouth rests whenever they aren't singing, whoever else is.
 5. An ending is carried only as my rules say, and never across a pause or into another line.
 6. A mistake in my files is reported, and leaves the cue files that I had as they were.
+7. Each listed word is sung just as I spelled it, apart from what my rules carry at its edges. No
+   word is ever guessed or skipped.
+8. A song that was accepted before there was a word list, and has no listed word, gives the same
+   files as it did then.
 
 ## Other rules
+- Times go up to 24 hours and frame rates from 1 to 1,000, so that the arithmetic is exact.
 - Any of Unicode's line breaks ends a line of a file, including a CR by itself.
 - A time or a rate is read to six places, and any more are ignored. A time that's halfway between
   two frames goes to the later one, and the song's length is rounded in the same way.
@@ -40,20 +32,31 @@ SPEC.md is a brief, so these were decided without the owner.
 - Text is read with its letters joined (Unicode's NFC), so a name that was saved as separate letters
   is written out joined, in file names and in cue files.
 - Lines may be listed in any order, and different singers' lines may overlap. One singer's may not.
-- Punctuation, symbols and spaces in a lyric are ignored, so endings are carried between words too.
-- Each pair of syllables gets at most one rule, which is chosen by the letters as they're written.
+- Punctuation, symbols and spaces in a lyric aren't sung, so endings are carried between words too.
+  They do end an English word, as an invisible character does. A letter such as é is refused.
+- Only the keyboard's `-` splits a word, and only an English one. Punctuation may come before the
+  rest of the word on the next note, but a Korean syllable may not.
+- A Korean word matches across a hold, but not across an English word.
+- A run of Latin letters, such as `th`, is one consonant. The rules file can't name one.
+- Each pair of syllables gets at most one rule, which is chosen by the letters as they're written,
+  or as the word list spells them.
 - A character's `show` comes first, then a drawing of the same name, then each substitute in turn. A
   substitute's own substitutes aren't tried.
 - If a character has nothing for a closure or a main vowel that they sing, that's a mistake. Any
   other shape is left out, and the review sheet says so.
 - A glide or a consonant that would look just like the next shape toward the vowel takes no frames,
   unless it's a closure.
+- A syllable with a single frame shows its closure, unless the lips were closed on the frame before.
+  The frame after isn't looked at, so a one-frame 엄 in 엄마 loses its vowel, and the sheet marks it.
 - The mouth table only needs the letters that are sung, but it has to name a closure.
 - A character's name has only letters, digits, - and _, fits in 244 bytes, isn't `all`, and differs
   from the others by more than case. A character with no lines still gets both files.
-- Only the first mistake is reported.
+- Only the first mistake is reported, except that all the unlisted English words are named together,
+  each as it's first written. They're looked up once the song's notes have all been read.
+- On the review sheet, "listed" comes before a syllable's other remarks.
 - Each file is replaced whole or not at all. They're all written before any is put in place, up to
-  200 files or 64 MiB at a time, so a disk that fills up leaves the earlier ones as they were.
+  200 files or 64 MiB at a time, so a disk that fills up leaves the earlier ones as they were. A
+  kill or a disk error while they're being put in place can leave some old and some new.
 - Other files in the folder are left alone, including those of a character who has left the cast.
 - A run whose output would replace one of its input files saves nothing, and exits with 2.
 - Two runs that write to the same folder take turns.
