@@ -1,11 +1,12 @@
 // Carries endings into the syllables that follow them, by the animator's rules.
-import ./hangul { Block }
+import ./hangul
+import ./letters { Letter, Letters }
 import ./song { Syllable }
 import ./source { Statement }
 
-// Where two syllables meet. With no vowel, it stands for every vowel.
+// Where two syllables meet. With no vowel, it stands for every vowel. A rule only has Hangul.
 data Join { ending: Char, opening: Char, vowel: Char? }
-data Outcome { ending: Char?, opening: Char }
+data Outcome { ending: Letter?, opening: Letter }
 
 pub type Rules { outcomes: Map<Join, Outcome> }
 
@@ -22,8 +23,8 @@ pub fn read(text: Str) -> Rules {
     }
 
     rules.outcomes[join] = Outcome {
-      ending: if new_ending == "-" { none } else { statement.letter(new_ending, :ending) },
-      opening: statement.letter(new_opening, :opening),
+      ending: if new_ending == "-" { none } else { :hangul(statement.letter(new_ending, :ending)) },
+      opening: :hangul(statement.letter(new_opening, :opening)),
     }
   }
 
@@ -43,26 +44,29 @@ fn read_join(statement: Statement, ending_word: Str, next: Str) -> Join {
 // A rule that names the vowel comes before one that doesn't.
 fn Rules.outcome(self, first: Syllable, next: Syllable) -> Outcome? {
   if not first.runs_into(next) { return none }
-  join = Join { ending: try first.block.ending, opening: next.block.opening, vowel: none }
-  @outcomes.get(Join { ..join, vowel: next.block.vowel }) else @outcomes.get(join)
+  :hangul(ending) = try first.letters.ending else return none
+  :hangul(opening) = next.letters.opening else return none
+  join = Join { ending, opening, vowel: none }
+  @outcomes.get(Join { ..join, vowel: next.letters.vowel }) else @outcomes.get(join)
 }
 
 // The rule for where syllable `i` meets the next, chosen by the letters as they're written.
 spec fn Rules.rule_after(self, line: [Syllable], i: Int) -> Outcome? {
   if i < 0 or i + 1 >= line.size or line[i].end != line[i + 1].start { return none }
-  ending = try line[i].block.ending
-  next = line[i + 1].block
-  for_vowel = Join { ending, opening: next.opening, vowel: next.vowel }
-  for_any = Join { ending, opening: next.opening, vowel: none }
+  next = line[i + 1].letters
+  (some(:hangul(ending)), :hangul(opening)) =
+    (line[i].letters.ending, next.opening) else return none
+  for_vowel = Join { ending, opening, vowel: next.vowel }
+  for_any = Join { ending, opening, vowel: none }
   @outcomes.get(if @outcomes.has(for_vowel) { for_vowel } else { for_any })
 }
 
 // Syllable `i` of a line, as the rules say to sing it.
-pub spec fn Rules.as_sung(self, line: [Syllable], i: Int) -> Block {
+pub spec fn Rules.as_sung(self, line: [Syllable], i: Int) -> Letters {
   require 0 <= i < line.size
 
-  written = line[i].block
-  Block {
+  written = line[i].letters
+  Letters {
     opening: if @rule_after(line, i - 1) is some(rule) { rule.opening } else { written.opening },
     vowel: written.vowel,
     ending: if @rule_after(line, i) is some(rule) { rule.ending } else { written.ending },
@@ -70,32 +74,32 @@ pub spec fn Rules.as_sung(self, line: [Syllable], i: Int) -> Block {
 }
 
 // Returns each syllable of a line as it's sung.
-pub fn Rules.apply(self, line: [Syllable]) -> List<Block> {
+pub fn Rules.apply(self, line: [Syllable]) -> List<Letters> {
   // No syllable is lost, and no vowel changes.
   claim result.size == line.size
-  claim every i, syllable in line { result[i].vowel == syllable.block.vowel }
+  claim every i, syllable in line { result[i].vowel == syllable.letters.vowel }
 
   // Every rule that applies is followed, and nothing else changes.
   claim every i in 0..line.size { result[i] == @as_sung(line, i) }
 
   // Nothing is carried across a pause, or over either end of the line.
   claim every i, syllable in line {
-    if i == 0 or line[i - 1].end != syllable.start { result[i].opening == syllable.block.opening }
+    if i == 0 or line[i - 1].end != syllable.start { result[i].opening == syllable.letters.opening }
   }
 
   claim every i, syllable in line {
     if i == line.size - 1 or syllable.end != line[i + 1].start {
-      result[i].ending == syllable.block.ending
+      result[i].ending == syllable.letters.ending
     }
   }
 
   List.filled_by(line.size, i => {
-    var block = line[i].block
-    if i > 0 and @outcome(line[i - 1], line[i]) is some(before) { block.opening = before.opening }
+    var sung = line[i].letters
+    if i > 0 and @outcome(line[i - 1], line[i]) is some(before) { sung.opening = before.opening }
     if i + 1 < line.size and @outcome(line[i], line[i + 1]) is some(after) {
-      block.ending = after.ending
+      sung.ending = after.ending
     }
 
-    block
+    sung
   })
 }

@@ -2,7 +2,7 @@ const standard: Str = embed "../example/rules.txt"
 
 fn sung(rules: Str, notes: Str) -> Text {
   line = song.read("line a\n{notes}").lines[0]
-  read(rules).apply(line.syllables).map(block => "{block.joined()}").join("")
+  read(rules).apply(line.syllables).map(letters => letters.joined()).join("")
 }
 
 fn problem_in(text: Str) -> Text {
@@ -57,6 +57,8 @@ test "each mistake is reported with its line" {
   expect problem_in("ㄱ ㅇ - ㄱ") == "1: expected a rule, as in `ㄺ ㅇ = ㄹ ㄱ`"
   expect problem_in("ㄸ ㅇ = - ㄸ") == "1: `ㄸ` isn't an ending"
   expect problem_in("ㄺ ㅇ = - ㄺ") == "1: `ㄺ` isn't an opening"
+  expect problem_in("v ㅇ = - ㅂ") == "1: `v` isn't an ending"
+  expect problem_in("ㅂ ㅇ = - v") == "1: `v` isn't an opening"
   expect problem_in("ㄱ 인 = - ㄱ") == "1: write `인` without its ending"
   expect problem_in("ㄱ ㅇ = - ㄱ\nㄱ ㅇ = ㄱ ㅇ") == "2: there's already a rule for `ㄱ ㅇ`"
 }

@@ -1,12 +1,13 @@
-// Reads the table that gives a mouth shape for each Korean letter.
-import ./hangul { Block, Place }
+// Reads the table that gives a mouth shape for each Korean letter, and for Latin consonants.
+import ./hangul { Place }
+import ./letters { Letter, Letters }
 import ./source { Problem, Statement }
 
 // A vowel always has a main shape. A consonant may have none, and never has a glide.
 data Entry { glide: Text?, main: Text? }
 
 pub type Table {
-  entries: Map<(Place, Char), Entry> = Map(),
+  entries: Map<(Place, Letter), Entry> = Map(),
   pub readonly closures: Set<Text> = Set(),
   substitutes: Map<Text, List<Text>> = Map(),
 }
@@ -14,30 +15,30 @@ pub type Table {
 // The shapes of one syllable, in the order that they're sung.
 pub data Shapes { opening: Text?, glide: Text?, vowel: Text, ending: Text? }
 
-pub data MissingLetter { place: Place, letter: Char }
+pub data MissingLetter { place: Place, letter: Letter }
 
-// What the table lists for a block's letters, or none if it lacks one of them.
-pub spec fn Table.listed_shapes(self, block: Block) -> Shapes? {
-  opening = try @entries.get((:opening, block.opening))
-  vowel = try @entries.get((:vowel, block.vowel))
+// What the table lists for a syllable's letters, or none if it lacks one of them.
+pub spec fn Table.listed_shapes(self, sung: Letters) -> Shapes? {
+  opening = try @entries.get((:opening, sung.opening))
+  vowel = try @entries.get((:vowel, :hangul(sung.vowel)))
   shapes = Shapes { opening: opening.main, glide: vowel.glide, vowel: try vowel.main, ending: none }
-  letter = block.ending else return shapes
+  letter = sung.ending else return shapes
   Shapes { ..shapes, ending: (try @entries.get((:ending, letter))).main }
 }
 
-pub fn Table.shapes_of(self, block: Block) -> Shapes {
-  claim if succeeds { @listed_shapes(block) == result } else { @listed_shapes(block) is none }
+pub fn Table.shapes_of(self, sung: Letters) -> Shapes {
+  claim if succeeds { @listed_shapes(sung) == result } else { @listed_shapes(sung) is none }
 
-  vowel = @entry(:vowel, block.vowel)
+  vowel = @entry(:vowel, :hangul(sung.vowel))
   Shapes {
-    opening: @entry(:opening, block.opening).main,
+    opening: @entry(:opening, sung.opening).main,
     glide: vowel.glide,
     vowel: vowel.main else panic("a vowel has a shape"),
-    ending: if block.ending is some(letter) { @entry(:ending, letter).main } else { none },
+    ending: if sung.ending is some(letter) { @entry(:ending, letter).main } else { none },
   }
 }
 
-fn Table.entry(self, place: Place, letter: Char) -> Entry {
+fn Table.entry(self, place: Place, letter: Letter) -> Entry {
   @entries.get((place, letter)) else fail MissingLetter { place, letter }
 }
 
@@ -82,17 +83,22 @@ pub fn read(text: Str) -> Table {
 }
 
 fn Table.add_letters(edit self, statement: Statement, place: Place) {
-  (letters, shapes) =
+  (names, shapes) =
     statement.sides() else fail statement.problem("expected `{place.name} LETTER... = SHAPE`")
   entry = read_entry(statement, place, shapes)
-  for word in letters {
-    key = (place, statement.letter(word, place))
+  for word in names {
+    key = (place, read_letter(statement, word, place))
     if @entries.has(key) {
       fail statement.problem("the {place.name} {word} is given twice")
     }
 
     @entries[key] = entry
   }
+}
+
+fn read_letter(statement: Statement, word: Str, place: Place) -> Letter {
+  if place is not :vowel and letters.is_latin(word) { return :latin(word) }
+  :hangul(statement.letter(word, place))
 }
 
 fn read_entry(statement: Statement, place: Place, shapes: [Text]) -> Entry {

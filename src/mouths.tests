@@ -1,7 +1,7 @@
 const example: Str = embed "../example/mouths.txt"
 
 fn shapes_in(text: Str, syllable: Char) -> Shapes {
-  read(text).shapes_of(hangul.split(syllable) else panic("it's a block"))
+  read(text).shapes_of(Letters.of(hangul.split(syllable) else panic("it's a block")))
 }
 
 fn problem_in(text: Str) -> Text {
@@ -25,7 +25,17 @@ test "a closure may be a shape that only an ending has" {
 test "a letter that the table lacks is named" {
   expect shapes_in("closure M\nopening ㅁ = M\nvowel ㅏ = A", '맘') fails MissingLetter {
     place: :ending,
-    letter: 'ㅁ',
+    letter: :hangul('ㅁ'),
+  }
+}
+
+test "a run of small Latin letters is a consonant like any other" {
+  table = read("closure P\nopening f th = F\nopening t h = N\nvowel ㅣ = I\nending ㅂ p = P")
+  sung = Letters { opening: :latin("th"), vowel: 'ㅣ', ending: :latin("p") }
+  expect table.shapes_of(sung) == Shapes { opening: "F", glide: none, vowel: "I", ending: "P" }
+  expect table.shapes_of(Letters { ..sung, ending: :latin("f") }) fails MissingLetter {
+    place: :ending,
+    letter: :latin("f"),
   }
 }
 
@@ -36,6 +46,8 @@ test "each mistake is reported with its line" {
   expect problem_in("opening ㅁ M") == "1: expected `opening LETTER... = SHAPE`"
   expect problem_in("opening ㅁ = M = N") == "1: expected `opening LETTER... = SHAPE`"
   expect problem_in("opening ㅏ = A") == "1: `ㅏ` isn't an opening"
+  expect problem_in("opening F = F") == "1: `F` isn't an opening"
+  expect problem_in("ending th = N\nending th = S") == "2: the ending th is given twice"
   expect problem_in("ending ㅁ = M N") == "1: an ending takes one shape, or a dash"
   expect problem_in("vowel ㅏ = -") == "1: a vowel needs a shape"
   expect problem_in("vowel ㅙ = U A E") == "1: a vowel takes one shape, or a glide and a shape"

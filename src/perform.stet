@@ -4,7 +4,7 @@ part promises
 import ./carry { Rules }
 import ./cast { Character, Drawing }
 import ./fit { Hold, Shares }
-import ./hangul { Block }
+import ./letters { Letters }
 import ./mouths { MissingLetter, Shapes, Table }
 import ./poses { MissingDrawing, Poses }
 import ./song { Line, Song, Syllable }
@@ -16,7 +16,7 @@ import ./timing { Frame, Rate, Time }
 pub data Style { table: Table, rules: Rules, rate: Rate, hold: Hold }
 
 // A syllable once endings have been carried, and how a character would show it given time.
-pub data Plan { written: Syllable, sung: Block, shapes: Shapes, poses: Poses }
+pub data Plan { written: Syllable, sung: Letters, shapes: Shapes, poses: Poses }
 
 // A syllable as it went into the frames.
 pub data Fitted { plan: Plan, span: Span, shares: Shares }

@@ -1,11 +1,13 @@
 import ./hangul
+import ./letters { Letters }
 
 const example_table: Str = embed "../example/mouths.txt"
 
 fn poses_for(drawings: Str, syllable: Char) -> Poses {
   table = mouths.read(example_table)
   character = cast.read("character a\nshapes {drawings} rest\nrest rest")[0]
-  choose(table.shapes_of(hangul.split(syllable) else panic("it's a block")), character, table)
+  block = hangul.split(syllable) else panic("it's a block")
+  choose(table.shapes_of(Letters.of(block)), character, table)
 }
 
 test "each shape gets the character's drawing, in the order that it's sung" {

@@ -102,7 +102,7 @@ fn Review.rows(self, line: [Fitted]) -> Text {
     rows.push([
       frames_text(syllable.span),
       "{syllable.plan.written.block.joined()}",
-      "{sung.joined()}",
+      sung.joined(),
       "{sung.opening} {sung.vowel}{ending}",
       @shapes_text(syllable.span),
       remarks.join("; "),

@@ -1,6 +1,7 @@
 // Reads a song: its lines, who sings each, and when each syllable is sung.
 import unicode
 import ./hangul { Block }
+import ./letters { Letters }
 import ./source { Problem, Section, Statement }
 import ./timing { Time }
 
@@ -8,7 +9,9 @@ import ./timing { Time }
 pub const everyone = "all"
 const default_legato: Time = timing.second / 10
 
-pub data Syllable { block: Block, start: Time, end: Time, line_number: Size } where start <= end
+// `letters` are those from before any ending is carried.
+pub data Syllable { block: Block, letters: Letters, start: Time, end: Time, line_number: Size }
+  where start <= end
 
 // The syllables are in order, and don't overlap.
 pub data Line { singers: List<Text>, syllables: List<Syllable>, line_number: Size }
@@ -136,6 +139,7 @@ fn add_note(edit syllables: List<Syllable>, note: Statement, legato: Time) {
   for index, block in blocks {
     syllables.push(Syllable {
       block,
+      letters: Letters.of(block),
       start: start + (end - start) * index / blocks.size,
       end: start + (end - start) * (index + 1) / blocks.size,
       line_number: note.line_number,

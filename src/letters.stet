@@ -1,0 +1,41 @@
+// The letters that a syllable is sung with, whose consonants may be Latin.
+import ./hangul { Block }
+
+// A run of Latin letters, such as th, is one consonant.
+pub type Letter = hangul(Char) | latin(Text)
+
+pub data Letters { opening: Letter, vowel: Char, ending: Letter? }
+
+pub fn is_latin(word: Str) -> Bool {
+  not word.is_empty() and word.bytes.all(byte => byte is 'a'..='z')
+}
+
+pub Letter is Shown {
+  fn text(self) -> Text {
+    match self {
+      :hangul(letter) => "{letter}"
+      :latin(name) => name
+    }
+  }
+}
+
+pub fn Letters.of(block: Block) -> Letters {
+  Letters {
+    opening: :hangul(block.opening),
+    vowel: block.vowel,
+    ending: if block.ending is some(letter) { :hangul(letter) } else { none },
+  }
+}
+
+// Returns a block with any Latin letters beside it, as in f오 or 러v.
+pub fn Letters.joined(self) -> Text {
+  opening = if @opening is :hangul(letter) { letter } else { 'ㅇ' }
+  ending = if @ending is some(:hangul(letter)) { letter } else { none }
+  var text = "{Block { opening, vowel: @vowel, ending }.joined()}"
+  if @opening is :latin(name) { text.insert(0, name) }
+  if @ending is some(:latin(name)) { text.add(name) }
+  text
+}
+
+expect Letters { opening: :hangul('ㅂ'), vowel: 'ㅏ', ending: :hangul('ㅁ') }.joined() == "밤"
+expect Letters { opening: :latin("th"), vowel: 'ㅣ', ending: :latin("k") }.joined() == "th이k"
