@@ -1,0 +1,22 @@
+// What an English word is: letters A to Z and digits, with any apostrophes between them.
+import unicode
+
+fn is_letter_or_digit(character: Char) -> Bool { character is 'a'..='z' | 'A'..='Z' | '0'..='9' }
+fn is_apostrophe(character: Char) -> Bool { character is '\'' | '’' }
+
+// Returns the word that the text starts with, if it starts with one.
+pub fn leading_word(text: Str) -> Str? {
+  if not is_letter_or_digit(try text.chars.first()) { return none }
+  (run, _) = unicode.split_prefix_where(text, c => is_letter_or_digit(c) or is_apostrophe(c))
+  unicode.trim_where(run, is_apostrophe)
+}
+
+// Two words are the same if they have the same key.
+pub fn key(word: Str) -> Text { word.lower_ascii().replace("’", "'") }
+
+expect leading_word("Rock'n’roll, baby") == "Rock'n’roll"
+expect leading_word("24k''s") == "24k''s"
+expect leading_word("dancin'") == "dancin"
+expect leading_word("love해") == "love"
+expect leading_word("'cause") is none and leading_word("해") is none and leading_word("") is none
+expect key("I’M") == "i'm"

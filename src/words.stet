@@ -1,0 +1,72 @@
+// The animator's word list, which spells English and Korean words as they're sung.
+import unicode
+import ./english
+import ./hangul { Block }
+import ./letters { Letters }
+import ./source { Statement }
+
+// The syllables between two spaces of a spelling.
+pub type Part = List<Letters> where it.size > 0
+
+data KoreanWord { blocks: List<Block>, spelling: List<Letters> }
+  where blocks.size > 0, spelling.size == blocks.size
+
+pub type Words {
+  by_english_key: Map<Text, List<Part>>,
+  by_first_block: Map<Block, List<KoreanWord>>,
+}
+
+pub fn Words.empty() -> Words { Words { by_english_key: Map(), by_first_block: Map() } }
+
+pub fn read(text: Str) -> Words {
+  var words = Words.empty(), keys = Set<Text>()
+  for statement in source.statements(text) {
+    [word, "=", _, ..] =
+      statement.words else fail statement.problem("expected a word, as in `baby = 베이 비`")
+    key = english.key(word)
+    if not keys.add(key) { fail statement.problem("`{word}` is given twice") }
+    parts = statement.words[2..].map(part => read_part(statement, part))
+    if english.leading_word(word) == word {
+      words.by_english_key[key] = parts
+    } else {
+      korean = read_korean(statement, word, parts.flat_map(part => part))
+      words.by_first_block.get_or_insert(korean.blocks[0], []).push(korean)
+    }
+  }
+
+  words
+}
+
+fn read_korean(statement: Statement, word: Str, take spelling: List<Letters>) -> KoreanWord {
+  blocks = read_blocks(word)
+    else fail statement.problem("`{word}` is neither an English word nor all Hangul blocks")
+  if spelling.size != blocks.size {
+    count = blocks.size.with_noun("syllable", "syllables")
+    fail statement.problem("`{word}` has {count}, but its spelling has {spelling.size}")
+  }
+
+  KoreanWord { blocks, spelling }
+}
+
+fn read_part(statement: Statement, text: Str) -> Part {
+  (opening, rest) = unicode.split_prefix_where(text, c => c is 'a'..='z')
+  (middle, ending) = unicode.split_suffix_where(rest, c => c is 'a'..='z')
+  blocks = read_blocks(middle) else fail statement.problem(
+    "`{text}` isn't Hangul blocks, with any small Latin letters at the start or the end"
+  )
+  var part = blocks.map(block => Letters.of(block))
+  if not opening.is_empty() { part[0].opening = :latin(opening) }
+  if not ending.is_empty() { part[part.size - 1].ending = :latin(ending) }
+  part
+}
+
+// Returns none unless the text is one or more blocks.
+fn read_blocks(text: Str) -> List<Block>? {
+  var blocks = List<Block>()
+  for character in text.chars { blocks.push(try hangul.split(character)) }
+  if blocks.is_empty() { none } else { blocks }
+}
+
+pub fn Words.spelling_of(self, english_word: Str) -> read List<Part>? {
+  @by_english_key.get(english.key(english_word))
+}
