@@ -43,16 +43,18 @@ fn read_join(statement: Statement, ending_word: Str, next: Str) -> Join {
 
 // A rule that names the vowel comes before one that doesn't.
 fn Rules.outcome(self, first: Syllable, next: Syllable) -> Outcome? {
-  if not first.runs_into(next) { return none }
+  if not first.runs_into(next) or next.origin is :continues_word { return none }
   :hangul(ending) = try first.letters.ending else return none
   :hangul(opening) = next.letters.opening else return none
   join = Join { ending, opening, vowel: none }
   @outcomes.get(Join { ..join, vowel: next.letters.vowel }) else @outcomes.get(join)
 }
 
-// The rule for where syllable `i` meets the next, chosen by the letters as they're written.
+// The rule for where syllable `i` meets the next, chosen by the letters as they're written or
+// spelled. There's none inside a listed word, or for a Latin letter.
 spec fn Rules.rule_after(self, line: [Syllable], i: Int) -> Outcome? {
   if i < 0 or i + 1 >= line.size or line[i].end != line[i + 1].start { return none }
+  if line[i + 1].origin is :continues_word { return none }
   next = line[i + 1].letters
   (some(:hangul(ending)), :hangul(opening)) =
     (line[i].letters.ending, next.opening) else return none

@@ -1,7 +1,9 @@
+import ./words
+
 const standard: Str = embed "../example/rules.txt"
 
-fn sung(rules: Str, notes: Str) -> Text {
-  line = song.read("line a\n{notes}").lines[0]
+fn sung(rules: Str, notes: Str, list: Str = "") -> Text {
+  line = song.read("line a\n{notes}", words.read(list)).lines[0]
   read(rules).apply(line.syllables).map(letters => letters.joined()).join("")
 }
 
@@ -51,6 +53,22 @@ test "one syllable can take an ending and pass on its own" {
 test "an ending crosses a short gap, but not a pause" {
   expect sung(standard, "0 0.95 밤\n1 2 에") == "바메"
   expect sung(standard, "0 0.5 밤\n1 2 에") == "밤에"
+}
+
+test "no rule applies inside a listed word, even between its parts" {
+  expect sung(standard, "0 1 맛없어") == "마섭써"
+  expect sung(standard, "0 1 맛없어", each("맛없어 = 맛없어", "맛없어 = 맛 없 어")) == "맛없어"
+}
+
+test "at a listed word's edges, the rules apply to its spelling" {
+  expect sung(standard, "0 1 같가나이", "가나 = 입압") == "가칩아비"
+  expect sung(standard, "0 1 밤아밤아", "밤 = 바\n아 = 안") == "바안바안"
+  expect sung(standard, "0 1 가가", "가 = 입") == "이빕"
+}
+
+test "no rule applies where the ending or the opening is a Latin letter" {
+  expect sung(standard, "0 1 밤암이", "암 = f암") == "밤f아미"
+  expect sung(standard, "0 1 밤암이", "암 = 암v") == "바마v이"
 }
 
 test "each mistake is reported with its line" {

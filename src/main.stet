@@ -13,6 +13,7 @@ import ./review { Review }
 import ./song { Song }
 import ./source { Problem }
 import ./timing { Rate }
+import ./words { Words }
 
 // Expands timed Korean lyrics into mouth cues for each singer.
 data Options {
@@ -20,6 +21,7 @@ data Options {
   mouths: cli.File,                             // the mouth shape for each Korean letter
   cast: cli.File,                               // the characters, and the shapes that each has
   rules: cli.File?,                             // how endings are carried into the next syllable
+  words: cli.File?,                             // how English words, and any Korean ones, are sung
   out: cli.File,                                // the folder to write to
   fps: Rate = Rate { frames: 24, seconds: 1 },  // frames a second, such as 25 or 29.97
   hold: Hold = 2,                               // how many frames a consonant or a glide lasts
@@ -68,7 +70,13 @@ fn run(options: Options) {
   // A mistake in a file leaves the output as it was.
   claim if fails Failure { fault: :mistake, .. } { save never called }
 
-  lyrics = load(options.song, text => song.read(text))
+  word_list = if options.words is some(file) {
+    load(file, text => words.read(text))
+  } else {
+    Words.empty()
+  }
+
+  lyrics = load(options.song, text => song.read(text, word_list))
   characters = load(options.cast, text => cast.read(text))
   style = Style {
     table: load(options.mouths, text => mouths.read(text)),
@@ -155,6 +163,7 @@ fn review_name(performance: Performance) -> Text { "{performance.character.name}
 fn refuse_to_replace_input(output: Path, options: Options) {
   var inputs: List<cli.File> = [options.song, options.mouths, options.cast]
   if options.rules is some(file) { inputs.push(file) }
+  if options.words is some(file) { inputs.push(file) }
   for input in inputs {
     if io.is_same_file(input.path(), output) {
       fail Failure { fault: :cannot_run, message: "{input.text()} would be replaced by the output" }

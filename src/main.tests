@@ -79,6 +79,28 @@ test "the options choose the rules and the hold" with scenarios {
   })
 }
 
+test "a word list corrects a Korean word" with scenarios {
+  with_tool(() => {
+    write_file("words", "밤에 = 암메")
+    expect run_command("{inputs} --words words -o out").exit_code == 0
+    expect shapes_in("out/mina.cues.csv") == "......AAAAMMMMEEEEEEEEEE............"
+  })
+}
+
+test "a word list that's wrong, missing or in the way of the output saves nothing" with scenarios {
+  with_tool(() => {
+    write_file("twice", "밤 = 밤\n밤 = 빰")
+    write_file("준.review.txt", "밤 = 빰")
+    (name, expected) = each(
+      ("twice", refusal(1, "twice:2: `밤` is given twice")),
+      ("x", refusal(2, "x: no such file or folder")),
+      ("준.review.txt", refusal(2, "준.review.txt would be replaced by the output")),
+    )
+    expect run_command("{inputs} --words {name} -o .") == expected
+    expect read_file("준.review.txt") == "밤 = 빰" and read_file("mina.cues.csv") is none
+  })
+}
+
 test "a generated song's cue files and review sheets are those of the plain model" (
   sample: Sample,
   settings: Settings,

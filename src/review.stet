@@ -98,7 +98,8 @@ fn Review.rows(self, line: [Fitted]) -> Text {
   for syllable in line {
     sung = syllable.plan.sung
     ending = if sung.ending is some(letter) { " {letter}" } else { "" }
-    remarks = @moves(syllable) + @cuts(syllable).map(cut => cut.remark())
+    listed: List<Text> = if syllable.plan.written.origin is :unlisted { [] } else { ["listed"] }
+    remarks = listed + @moves(syllable) + @cuts(syllable).map(cut => cut.remark())
     rows.push([
       frames_text(syllable.span),
       "{syllable.plan.written.block.joined()}",

@@ -1,12 +1,13 @@
 import ./carry
 import ./mouths
+import ./words
 
 const example_table: Str = embed "../example/mouths.txt"
 const example_rules: Str = embed "../example/rules.txt"
 const duet = "character a\nshapes . M S A I O\nrest .\ncharacter b\nshapes . O\nrest ."
 
 // Returns the first singer's sheet. Times in the lyrics are also frames.
-fn sheet_for(lyrics: Str, characters: Str = duet) -> Text {
+fn sheet_for(lyrics: Str, characters: Str = duet, list: Str = "") -> Text {
   style = Style {
     table: mouths.read(example_table),
     rules: carry.read(example_rules),
@@ -14,7 +15,7 @@ fn sheet_for(lyrics: Str, characters: Str = duet) -> Text {
     hold: 2,
   }
 
-  whole_song = song.read(lyrics)
+  whole_song = song.read(lyrics, words.read(list))
   performances = perform.by_cast(whole_song, cast.read(characters), style)
   Review(performances[0], style).sheet(whole_song)
 }
@@ -66,6 +67,24 @@ test "a borrowed frame is pointed out" {
   expect sheet.contains("A:3          dropped U\n")
   expect sheet.contains("M:1 A:1 M:1  starts a frame early\n")
   expect sheet.contains("starts a frame late; dropped S\n")
+}
+
+test "a listed Korean word is shown as it's written and as it's sung, and isn't simplified" {
+  expect sheet_for("line a\n0 24 맛없어 아", list: "맛없어 = 마덥써").ends_with("""
+    4 syllables, 0 simplified, 0 to check
+    Frames a second: 1. Hold: 2.
+
+    EO is shown as O.
+    N is left out.
+
+    0.000-24.000 s, frames 0-23, sung by a: 맛없어아
+      frames  written  sung  letters   shapes   remarks
+      0-5     맛       마    ㅁ ㅏ     M:2 A:4  listed
+      6-11    없       덥    ㄷ ㅓ ㅂ  O:4 M:2  listed
+      12-17   어       써    ㅆ ㅓ     S:2 O:4  listed
+      18-23   아       아    ㅇ ㅏ     A:6
+
+    """)
 }
 
 test "a character with no lines still gets a sheet" {

@@ -4,14 +4,24 @@ import ./hangul { Block }
 import ./letters { Letters }
 import ./source { Problem, Section, Statement }
 import ./timing { Time }
+import ./words { Words }
 
 // `line all` is sung by the whole cast.
 pub const everyone = "all"
 const default_legato: Time = timing.second / 10
 
+// Whether a syllable's letters are from the word list, and if so, where it is in its word.
+pub type Origin = unlisted | starts_word | continues_word
+
 // `letters` are those from before any ending is carried.
-pub data Syllable { block: Block, letters: Letters, start: Time, end: Time, line_number: Size }
-  where start <= end
+pub data Syllable {
+  block: Block,
+  letters: Letters,
+  origin: Origin,
+  start: Time,
+  end: Time,
+  line_number: Size,
+} where start <= end
 
 // The syllables are in order, and don't overlap.
 pub data Line { singers: List<Text>, syllables: List<Syllable>, line_number: Size }
@@ -48,7 +58,7 @@ pub fn Line.is_sung_by(self, name: Str) -> Bool {
   @singers.any(singer => singer == name or singer == everyone)
 }
 
-pub fn read(text: Str) -> Song {
+pub fn read(text: Str, words: Words = Words.empty()) -> Song {
   var length: Time? = none, legato: Time? = none, lyrics = List<Statement>()
   for statement in source.statements(text) {
     match statement.words[0] {
@@ -59,7 +69,7 @@ pub fn read(text: Str) -> Song {
   }
 
   sections = source.sections(lyrics, "line")
-  lines = sections.map(section => read_line(section, legato else default_legato))
+  lines = sections.map(section => read_line(section, legato else default_legato, words))
   last = lines.max_by(line => line.end())
     else fail Problem { line_number: none, message: "the song has no lines" }
   if length is some(given) and given < last.end() {
@@ -81,12 +91,13 @@ fn read_time(statement: Statement, word: Str) -> Time {
     else fail statement.problem("`{word}` isn't a time of up to 24 hours, such as 62.5 or 1:02.5")
 }
 
-fn read_line(section: Section, legato: Time) -> Line {
+fn read_line(section: Section, legato: Time, words: Words) -> Line {
   heading = section.heading
   if heading.words.size == 1 { fail heading.problem("expected `line SINGER`") }
   var syllables = List<Syllable>()
   for note in section.body { add_note(edit syllables, note, legato) }
   if syllables.is_empty() { fail heading.problem("this line has no notes") }
+  words.respell_korean(edit syllables)
   Line { singers: copy heading.words[1..], syllables, line_number: heading.line_number }
 }
 
@@ -140,6 +151,7 @@ fn add_note(edit syllables: List<Syllable>, note: Statement, legato: Time) {
     syllables.push(Syllable {
       block,
       letters: Letters.of(block),
+      origin: :unlisted,
       start: start + (end - start) * index / blocks.size,
       end: start + (end - start) * (index + 1) / blocks.size,
       line_number: note.line_number,

@@ -3,6 +3,7 @@ import unicode
 import ./english
 import ./hangul { Block }
 import ./letters { Letters }
+import ./song { Syllable }
 import ./source { Statement }
 
 // The syllables between two spaces of a spelling.
@@ -69,4 +70,43 @@ fn read_blocks(text: Str) -> List<Block>? {
 
 pub fn Words.spelling_of(self, english_word: Str) -> read List<Part>? {
   @by_english_key.get(english.key(english_word))
+}
+
+// Gives the syllables of each listed Korean word in a line their spelling. The earliest word wins,
+// and then the longest.
+pub fn Words.respell_korean(self, edit line: [Syllable]) {
+  var at = 0
+  while at < line.size {
+    word = @longest_at(line, at) else {
+      at += 1
+      continue
+    }
+
+    for offset, sung in word.spelling {
+      line[at + offset].letters = sung
+      line[at + offset].origin = if offset == 0 { :starts_word } else { :continues_word }
+    }
+
+    at += word.spelling.size
+  }
+}
+
+fn Words.longest_at(self, line: [Syllable], at: Size) -> read KoreanWord? {
+  from self
+
+  var longest: read KoreanWord? = none
+  for word in try @by_first_block.get(line[at].block) {
+    is_longer = longest is not some(other) or word.blocks.size > other.blocks.size
+    if is_longer and word.is_written_at(line, at) { longest = word }
+  }
+
+  longest
+}
+
+// Whether the word's blocks are written in a row from syllable `at`, with no pause between them.
+fn KoreanWord.is_written_at(self, line: [Syllable], at: Size) -> Bool {
+  at + @blocks.size <= line.size and every offset, block in @blocks {
+    line[at + offset].block == block
+      and (offset == 0 or line[at + offset - 1].runs_into(line[at + offset]))
+  }
 }

@@ -9,6 +9,15 @@ fn problem_in(text: Str) -> Text {
   "none"
 }
 
+// Returns a song's lines before any ending is carried, with a + before each listed word.
+fn respelled(list: Str, notes: Str) -> Text {
+  lines = song.read("line a\n{notes}", read(list)).lines.map(line => {
+    line.syllables.map(s => "{if s.origin is :starts_word { "+" } else { "" }}{s.letters.joined()}")
+  })
+
+  lines.map(line => line.join("")).join(" / ")
+}
+
 test "a spelling has parts, and each of their blocks is a syllable" {
   expect spelled("# Ours\n\nbaby = 베이  비 # softly\n맛없어 = 마 덥써", "baby") == "베|이 비"
   expect spelled("baby = 베이 비", "babe") is none
@@ -23,6 +32,34 @@ test "Latin letters replace a part's first opening and its last ending" {
 test "neither case nor the kind of apostrophe matters" {
   expect spelled("{each("i'm", "I’M")} = 아임", each("I'm", "i’m")) == "아|임"
   expect spelled("i'm = 아임", "im") is none
+}
+
+test "a Korean word matches across notes, holds, short gaps, spaces and punctuation" {
+  notes = each("0 1 맛없어", "0 1 맛, 없~어", "0 1 맛\n1 2 -\n2.1 3 없-\n3 4 어")
+  expect respelled("맛없어 = 마덥 써", notes) == "+마덥써"
+}
+
+test "a Korean word doesn't match across a pause, or into another line" {
+  list = "맛없어 = 마덥써\n맛없 = 마덥"
+  expect respelled(list, "0 1 맛\n1.100001 2 없어") == "맛없어"
+  expect respelled(list, "0 1 맛없\n2 3 어") == "+마덥어"
+  expect respelled(list, "0 1 맛\nline a\n1 2 없어") == "맛 / 없어"
+}
+
+test "the earliest match wins, then the longest, and matches don't overlap" {
+  entries: List<Text> = ["가 = 카", "가나 = 고노", "나다라 = 누두루", "라 = f아"]
+  list = each(entries, entries.reversed()).join("\n")
+  expect respelled(list, "0 1 가나다라가가") == "+고노다+f아+카+카"
+  expect respelled("가가 = 고구", "0 1 가가가가가") == "+고구+고구가"
+}
+
+test "a spelling isn't looked up again" {
+  expect respelled("가 = 나\n나 = 다\n나다 = 라라", "0 1 가다나") == "+나다+다"
+}
+
+test "each syllable of a Korean word keeps its own time" {
+  line = song.read("line a\n0 1 맛\n1 5 없어", read("맛없어 = 마덥 써")).lines[0]
+  expect line.syllables.map(syllable => syllable.end / 1_000_000) == [1, 3, 5]
 }
 
 test "a word that's given twice is reported with its second line" {
