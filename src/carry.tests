@@ -66,6 +66,11 @@ test "at a listed word's edges, the rules apply to its spelling" {
   expect sung(standard, "0 1 가가", "가 = 입") == "이빕"
 }
 
+test "endings are carried into and out of an English word, but not within it" {
+  expect sung("ㅅ ㅇ = - ㄷ", "0 1 멋 it it 아", "it = 잇") == "머디디다"
+  expect sung(standard, "0 1 any", each("any = 엔 이", "any = 엔이")) == "엔이"
+}
+
 test "no rule applies where the ending or the opening is a Latin letter" {
   expect sung(standard, "0 1 밤암이", "암 = f암") == "밤f아미"
   expect sung(standard, "0 1 밤암이", "암 = 암v") == "바마v이"

@@ -137,6 +137,11 @@ test "a mistake is reported, and leaves the earlier files alone" with scenarios 
       ("song", "", "song: the song has no lines"),
       (
         "song",
+        "line mina\n0 1 오 baby",
+        "song: these English words need a spelling in --words: `baby` (line 2)",
+      ),
+      (
+        "song",
         "line mina\n0 1 마\nline 준\n1 2 모",
         "song:4: 준 has nothing to show for `M`, which 모 needs",
       ),

@@ -80,8 +80,17 @@ fn Review.substitutions(self) -> List<Text> {
 fn heading(line: Line, rate: Rate) -> Text {
   times = "{timing.seconds_text(line.start())}-{timing.seconds_text(line.end())} s"
   span = Span { start: rate.frame_at(line.start()), end: rate.frame_at(line.end()) }
-  lyric = line.syllables.map(syllable => "{syllable.block.joined()}").join("")
-  "{times}, frames {frames_text(span)}, sung by {line.singers.join(" and ")}: {lyric}"
+  "{times}, frames {frames_text(span)}, sung by {line.singers.join(" and ")}: {lyric_text(line)}"
+}
+
+// An English word is shown once, and set off by spaces.
+fn lyric_text(line: Line) -> Text {
+  pieces = line.syllables.filter_map(syllable => match syllable.written {
+    :korean(_) => "{syllable.written}"
+    :english(word) => if syllable.origin is :starts_word { " {word} " } else { none }
+  })
+
+  pieces.join("").trim().replace("  ", " ")
 }
 
 // The last frame is included.
@@ -102,7 +111,7 @@ fn Review.rows(self, line: [Fitted]) -> Text {
     remarks = listed + @moves(syllable) + @cuts(syllable).map(cut => cut.remark())
     rows.push([
       frames_text(syllable.span),
-      "{syllable.plan.written.block.joined()}",
+      "{syllable.plan.written.written}",
       sung.joined(),
       "{sung.opening} {sung.vowel}{ending}",
       @shapes_text(syllable.span),

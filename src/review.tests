@@ -87,6 +87,23 @@ test "a listed Korean word is shown as it's written and as it's sung, and isn't 
     """)
 }
 
+test "an English word is shown as it's written, beside each syllable that it's sung as" {
+  singer = "character a\nshapes . M N K A E I O\nrest ."
+  list = "i'm = 아임\nbaby = 베이 비"
+  expect sheet_for("line a\n0 8 I’m\n8 13 BABY, 오오", singer, list).ends_with("""
+    0.000-13.000 s, frames 0-12, sung by a: I’m BABY 오오
+      frames  written  sung  letters   shapes   remarks
+      0-3     I’m      아    ㅇ ㅏ     A:4      listed
+      4-6     I’m      임    ㅇ ㅣ ㅁ  I:2 M:1  listed
+      7-8     BABY     베    ㅂ ㅔ     M:1 E:1  listed; starts a frame early
+      9       BABY     이    ㅇ ㅣ     I:1      listed
+      10      BABY     비    ㅂ ㅣ     M:1      listed; CHECK: no frame for the vowel
+      11      오       오    ㅇ ㅗ     O:1
+      12      오       오    ㅇ ㅗ     O:1
+
+    """)
+}
+
 test "a character with no lines still gets a sheet" {
   expect sheet_for("line b\n0 1 오").contains("1 frame, 0 syllables, 0 simplified, 0 to check")
 }

@@ -1,7 +1,7 @@
 // Reads a song: its lines, who sings each, and when each syllable is sung.
-import unicode
 import ./hangul { Block }
 import ./letters { Letters }
+import ./lyrics { Spelled, Token }
 import ./source { Problem, Section, Statement }
 import ./timing { Time }
 import ./words { Words }
@@ -10,12 +10,15 @@ import ./words { Words }
 pub const everyone = "all"
 const default_legato: Time = timing.second / 10
 
+// What the song has for a syllable: its own block, or the whole English word that it's part of.
+pub type Written = korean(Block) | english(Text)
+
 // Whether a syllable's letters are from the word list, and if so, where it is in its word.
 pub type Origin = unlisted | starts_word | continues_word
 
 // `letters` are those from before any ending is carried.
 pub data Syllable {
-  block: Block,
+  written: Written,
   letters: Letters,
   origin: Origin,
   start: Time,
@@ -35,6 +38,21 @@ pub data Line { singers: List<Text>, syllables: List<Syllable>, line_number: Siz
 pub data Song { length: Time, lines: List<Line> }
   where every i in 1..lines.size { lines[i - 1].start() <= lines[i].start() },
     every line in lines { line.end() <= length }
+
+// Its last syllable lasts `until` the end of any holds, and of a gap that's sung through.
+data Note { start: Time, end: Time, until: Time, line_number: Size } where start < end <= until
+
+// A line whose words have yet to be looked up.
+data Draft { heading: Statement, notes: List<Note>, tokens: List<Token> }
+
+pub Written is Shown {
+  fn text(self) -> Text {
+    match self {
+      :korean(block) => "{block.joined()}"
+      :english(word) => word
+    }
+  }
+}
 
 pub fn Syllable.runs_into(self, next: Syllable) -> Bool { @end == next.start }
 
@@ -59,17 +77,19 @@ pub fn Line.is_sung_by(self, name: Str) -> Bool {
 }
 
 pub fn read(text: Str, words: Words = Words.empty()) -> Song {
-  var length: Time? = none, legato: Time? = none, lyrics = List<Statement>()
+  var length: Time? = none, legato: Time? = none, others = List<Statement>()
   for statement in source.statements(text) {
     match statement.words[0] {
       "length" => read_setting(statement, edit length)
       "legato" => read_setting(statement, edit legato)
-      else => lyrics.push(statement)
+      else => others.push(statement)
     }
   }
 
-  sections = source.sections(lyrics, "line")
-  lines = sections.map(section => read_line(section, legato else default_legato, words))
+  sections = source.sections(others, "line")
+  drafts = sections.map(section => read_line(section, legato else default_legato))
+  lyrics.refuse_unlisted(drafts.map(draft => draft.tokens[..]), words)
+  lines = drafts.map(draft => draft.line(words))
   last = lines.max_by(line => line.end())
     else fail Problem { line_number: none, message: "the song has no lines" }
   if length is some(given) and given < last.end() {
@@ -91,28 +111,29 @@ fn read_time(statement: Statement, word: Str) -> Time {
     else fail statement.problem("`{word}` isn't a time of up to 24 hours, such as 62.5 or 1:02.5")
 }
 
-fn read_line(section: Section, legato: Time, words: Words) -> Line {
+fn read_line(section: Section, legato: Time) -> Draft {
   heading = section.heading
   if heading.words.size == 1 { fail heading.problem("expected `line SINGER`") }
-  var syllables = List<Syllable>()
-  for note in section.body { add_note(edit syllables, note, legato) }
-  if syllables.is_empty() { fail heading.problem("this line has no notes") }
-  words.respell_korean(edit syllables)
-  Line { singers: copy heading.words[1..], syllables, line_number: heading.line_number }
+  var notes = List<Note>(), tokens = List<Token>()
+  for statement in section.body {
+    add_note(edit notes, statement, legato)
+    if not is_hold(statement) { lyrics.add_tokens(edit tokens, statement, notes.size - 1) }
+  }
+
+  if notes.is_empty() { fail heading.problem("this line has no notes") }
+  Draft { heading, notes, tokens }
 }
 
-fn add_note(edit syllables: List<Syllable>, note: Statement, legato: Time) {
+fn is_hold(note: Statement) -> Bool { note.words is [_, _, "-"] }
+
+fn add_note(edit notes: List<Note>, note: Statement, legato: Time) {
   // A pause stays silent: nothing above it is stretched, and nothing below it starts early.
   claim if succeeds
-      and (old syllables).last() is some(above)
+      and (old notes).last() is some(above)
       and timing.read_time(note.words[0]) is some(resumes)
-      and resumes - above.end > legato {
-    every i, syllable in syllables {
-      if i < (old syllables).size {
-        syllable == (old syllables)[i]
-      } else {
-        resumes <= syllable.start
-      }
+      and resumes - above.until > legato {
+    every i, each_note in notes {
+      if i < (old notes).size { each_note == (old notes)[i] } else { resumes <= each_note.start }
     }
   }
 
@@ -120,15 +141,14 @@ fn add_note(edit syllables: List<Syllable>, note: Statement, legato: Time) {
   start = read_time(note, note.words[0])
   end = read_time(note, note.words[1])
   if end <= start { fail note.problem("a note has to end after it starts") }
-  lyric = note.words[2..].join("")
-  is_held = lyric == "-"
+  is_held = is_hold(note)
 
-  if edit syllables.last() is some(previous) {
-    if start < previous.end {
+  if edit notes.last() is some(previous) {
+    if start < previous.until {
       fail note.problem("this note starts before the one above ends")
     }
 
-    is_pause = start - previous.end > legato
+    is_pause = start - previous.until > legato
     if is_held {
       if is_pause {
         fail note.problem(
@@ -136,43 +156,36 @@ fn add_note(edit syllables: List<Syllable>, note: Statement, legato: Time) {
         )
       }
 
-      previous.end = end
+      previous.until = end
       return
     }
 
-    if not is_pause { previous.end = start }
+    if not is_pause { previous.until = start }
   } else if is_held {
     fail note.problem("`-` holds a syllable, but this line has none yet")
   }
 
-  // Several syllables on one note share it equally.
-  blocks = read_blocks(note, lyric)
-  for index, block in blocks {
-    syllables.push(Syllable {
-      block,
-      letters: Letters.of(block),
-      origin: :unlisted,
-      start: start + (end - start) * index / blocks.size,
-      end: start + (end - start) * (index + 1) / blocks.size,
-      line_number: note.line_number,
-    })
-  }
+  notes.push(Note { start, end, until: end, line_number: note.line_number })
 }
 
-fn read_blocks(note: Statement, lyric: Str) -> List<Block> {
-  var blocks = List<Block>()
-  for character in lyric.chars {
-    if hangul.split(character) is some(block) {
-      blocks.push(block)
-    } else if not is_unsung(character) {
-      fail note.problem("`{character}` isn't a Hangul syllable: spell the word as it's sung")
-    }
-  }
-
-  if blocks.is_empty() { fail note.problem("this note has no syllable") }
-  blocks
+fn Draft.line(self, words: Words) -> Line {
+  spelled = @tokens.flat_map(token => token.spelled(words))
+  var syllables = spelled
+    .chunks_by(syllable => syllable.note)
+    .flat_map(sharing => @notes[sharing[0].note].share(sharing))
+  words.respell_korean(edit syllables)
+  Line { singers: copy @heading.words[1..], syllables, line_number: @heading.line_number }
 }
 
-fn is_unsung(character: Char) -> Bool {
-  unicode.is_punctuation_or_symbol(character) or unicode.is_default_ignorable(character)
+// Several syllables on one note share it equally.
+fn Note.share(self, sharing: [Spelled]) -> List<Syllable> {
+  count = sharing.size
+  List.filled_by(count, i => Syllable {
+    written: sharing[i].written,
+    letters: sharing[i].letters,
+    origin: sharing[i].origin,
+    start: @start + (@end - @start) * i / count,
+    end: if i + 1 == count { @until } else { @start + (@end - @start) * (i + 1) / count },
+    line_number: @line_number,
+  })
 }

@@ -1,16 +1,23 @@
 import ./samples { Gap, Legato, Sample, Singer }
 
+const list = "baby = 베이 비\nlove = 러v\nforever = f오 레 v어\ni'm = 아임\n2 = 투\n러 = 카"
+
 // Lists each line's syllables, with their times in milliseconds.
 fn outline(text: Str) -> Text {
-  read(text).lines
+  read(text, words.read(list)).lines
     .map(
-      line => line.syllables.map(s => "{s.block.joined()}{s.start / 1000}-{s.end / 1000}").join(" ")
+      line => line.syllables
+        .map(s => "{s.letters.joined()}{s.start / 1000}-{s.end / 1000}")
+        .join(" ")
     )
     .join(" / ")
 }
 
 fn problem_in(text: Str) -> Text {
-  _ = read(text) catch problem { return "{problem.line_number else 0}: {problem.message}" }
+  _ = read(text, words.read(list)) catch problem {
+    return "{problem.line_number else 0}: {problem.message}"
+  }
+
   "none"
 }
 
@@ -85,9 +92,26 @@ test "a generated song is read with its singers, syllables and times" (sample: S
   for i, line in song.lines {
     expect Singer.all.map(singer => line.is_sung_by(singer.name))
       == Singer.all.map(singer => expected[i].singers.include(singer))
-    expect line.syllables.map(sung => "{sung.block.joined()} {sung.start} {sung.end}")
+    expect line.syllables.map(sung => "{sung.written} {sung.start} {sung.end}")
       == expected[i].syllables.map(timed => "{timed.lyric.text} {timed.start} {timed.end}")
   }
+}
+
+test "an English word's syllables share its note equally with the others" {
+  expect outline("line a\n0 1 Baby,\n1 2 LOVE해\n2 3 -")
+    == "베0-333 이333-666 비666-1000 러v1000-1500 해1500-3000"
+}
+
+test "anything but a letter, a digit or an apostrophe between them ends an English word" {
+  between = each(" ", "-", ",", "_", "\u{3000}", "\u{200b}", "' '", "‘")
+  expect outline("line a\n0 3 'I’m{between}2'") == "아0-1000 임1000-2000 투2000-3000"
+}
+
+test "one message names each unlisted word once, at the first line of the file that has it" {
+  notes = "line b\n5 6 Tonight love\n6 7 -\n7 8 it’s 22\nline a\n0 1 tonight IT'S dancing"
+  expect problem_in(notes)
+    == "0: these English words need a spelling in --words: "
+      + "`Tonight` (line 2), `it’s` (line 4), `22` (line 4), `dancing` (line 6)"
 }
 
 test "each mistake is reported with its line" {
@@ -101,7 +125,7 @@ test "each mistake is reported with its line" {
   expect problem_in("line a\n0 2 가\n1 3 나") == "3: this note starts before the one above ends"
   expect problem_in("line a\n0 3 가\n1 2 -") == "3: this note starts before the one above ends"
   expect problem_in("line a\n0 1 -") == "2: `-` holds a syllable, but this line has none yet"
-  expect problem_in("line a\n0 1 오 baby").starts_with("2: `b` isn't a Hangul syllable")
+  expect problem_in("line a\n0 1 오 café").starts_with("2: `é` isn't a Hangul syllable")
   expect problem_in("line a\n0 1 ...") == "2: this note has no syllable"
   expect problem_in("length 1\nline a\n0 2 가") == "2: this line runs past the song's length"
   expect problem_in("length 1\nlength 2") == "2: `length` is given twice"

@@ -94,8 +94,9 @@ pub fn Words.respell_korean(self, edit line: [Syllable]) {
 fn Words.longest_at(self, line: [Syllable], at: Size) -> read KoreanWord? {
   from self
 
+  :korean(first) = line[at].written else return none
   var longest: read KoreanWord? = none
-  for word in try @by_first_block.get(line[at].block) {
+  for word in try @by_first_block.get(first) {
     is_longer = longest is not some(other) or word.blocks.size > other.blocks.size
     if is_longer and word.is_written_at(line, at) { longest = word }
   }
@@ -106,7 +107,7 @@ fn Words.longest_at(self, line: [Syllable], at: Size) -> read KoreanWord? {
 // Whether the word's blocks are written in a row from syllable `at`, with no pause between them.
 fn KoreanWord.is_written_at(self, line: [Syllable], at: Size) -> Bool {
   at + @blocks.size <= line.size and every offset, block in @blocks {
-    line[at + offset].block == block
+    line[at + offset].written == :korean(block)
       and (offset == 0 or line[at + offset - 1].runs_into(line[at + offset]))
   }
 }

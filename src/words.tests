@@ -53,7 +53,12 @@ test "the earliest match wins, then the longest, and matches don't overlap" {
   expect respelled("가가 = 고구", "0 1 가가가가가") == "+고구+고구가"
 }
 
+test "an English word neither joins a Korean word nor is passed over by one" {
+  expect respelled("가나 = 고노\nna = 나\nga = 가", "0 1 가 na 나 ga 나") == "가+나나+가나"
+}
+
 test "a spelling isn't looked up again" {
+  expect respelled("ga = 가\n가 = 나", "0 1 ga") == "+가"
   expect respelled("가 = 나\n나 = 다\n나다 = 라라", "0 1 가다나") == "+나다+다"
 }
 
