@@ -69,6 +69,7 @@ test "at a listed word's edges, the rules apply to its spelling" {
 test "endings are carried into and out of an English word, but not within it" {
   expect sung("ㅅ ㅇ = - ㄷ", "0 1 멋 it it 아", "it = 잇") == "머디디다"
   expect sung(standard, "0 1 any", each("any = 엔 이", "any = 엔이")) == "엔이"
+  expect sung(standard, "0 1 an-\n1 2 y", "any = 엔 이") == "엔이"
 }
 
 test "no rule applies where the ending or the opening is a Latin letter" {

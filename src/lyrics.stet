@@ -7,18 +7,51 @@ import ./song { Origin, Written }
 import ./source { Problem, Statement }
 import ./words { Words }
 
-// A Korean block or an English word. `note` counts the line's notes from 0, apart from holds.
-pub data Token { written: Written, note: Size, line_number: Size }
+// A Korean block, or an English word, which may be split over several notes.
+pub data Token {
+  written: Written,
+  line_number: Size,
+  note: Size,  // Where it starts among its line's notes, not counting holds.
+  note_count: Size = 1,
+  goes_on: Bool = false,  // It ends with a hyphen so far.
+}
 
 // A syllable that has yet to get its share of its note.
 pub data Spelled { written: Written, letters: Letters, origin: Origin, note: Size }
 
 // Adds what's written on a note to its line's tokens.
 pub fn add_tokens(edit tokens: List<Token>, statement: Statement, note: Size) {
-  for written in read_lyric(statement, statement.words[2..].join(" ")) {
+  lyric = statement.words[2..].join(" ")
+  var found = read_lyric(statement, lyric)
+  ends_with_split = found.last() is some(:english(last)) and lyric.ends_with("{last}-")
+  if found.first() is some(:english(rest))
+      and edit tokens.last() is some(token)
+      and token.goes_on
+      and edit token.written is :english(word) {
+    word.add(rest)
+    token.note_count += 1
+    token.goes_on = false
+    _ = found.remove(0)
+  } else {
+    refuse_unfinished(tokens)
+    if found.is_empty() { fail statement.problem("this note has no syllable") }
+  }
+
+  for written in found {
     tokens.push(Token { written, note, line_number: statement.line_number })
   }
+
+  tokens[tokens.size - 1].goes_on = ends_with_split
 }
+
+// Fails if the last word has a hyphen, once it's known that no English follows it.
+pub fn refuse_unfinished(tokens: [Token]) {
+  if tokens.last() is some(token) and token.goes_on {
+    fail token.problem("`{token.written}-` needs English to go on with on the line's next note")
+  }
+}
+
+fn Token.problem(self, message: Str) -> Problem { Problem { line_number: @line_number, message } }
 
 fn read_lyric(statement: Statement, lyric: Str) -> List<Written> {
   var found = List<Written>(), rest = lyric
@@ -38,7 +71,6 @@ fn read_lyric(statement: Statement, lyric: Str) -> List<Written> {
     rest = rest[character.utf8_size()..]
   }
 
-  if found.is_empty() { fail statement.problem("this note has no syllable") }
   found
 }
 
@@ -73,11 +105,18 @@ pub fn Token.spelled(self, words: Words) -> List<Spelled> {
     ]
     :english(word) => {
       parts = words.spelling_of(word) else panic("unlisted words were refused")
+      is_split = @note_count > 1
+      if is_split and parts.size != @note_count {
+        count = parts.size.with_noun("part", "parts")
+        fail @problem("`{word}` is split over {@note_count} notes, but its spelling has {count}")
+      }
+
       var spelled = List<Spelled>()
-      for part in parts {
+      for index, part in parts {
+        note = if is_split { @note + index } else { @note }
         for letters in part {
           origin: Origin = if spelled.is_empty() { :starts_word } else { :continues_word }
-          spelled.push(Spelled { written: @written, letters, origin, note: @note })
+          spelled.push(Spelled { written: @written, letters, origin, note })
         }
       }
 

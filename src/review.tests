@@ -104,6 +104,11 @@ test "an English word is shown as it's written, beside each syllable that it's s
     """)
 }
 
+test "a split word is shown whole" {
+  sheet = sheet_for("line a\n0 6 오 Ba-\n8 12 by", list: "baby = 베이 비")
+  expect sheet.contains("sung by a: 오 Baby\n") and sheet.count("Baby") == 4
+}
+
 test "a character with no lines still gets a sheet" {
   expect sheet_for("line b\n0 1 오").contains("1 frame, 0 syllables, 0 simplified, 0 to check")
 }

@@ -121,6 +121,7 @@ fn read_line(section: Section, legato: Time) -> Draft {
   }
 
   if notes.is_empty() { fail heading.problem("this line has no notes") }
+  lyrics.refuse_unfinished(tokens)
   Draft { heading, notes, tokens }
 }
 

@@ -114,6 +114,37 @@ test "one message names each unlisted word once, at the first line of the file t
       + "`Tonight` (line 2), `it’s` (line 4), `22` (line 4), `dancing` (line 6)"
 }
 
+test "each note of a split word takes one part, past any hold or pause" {
+  expect outline("line a\n0 0.5 ba-\n0.5 1 -\n1.5 1.54 by") == "베0-250 이250-1000 비1500-1540"
+  expect outline("line a\n0 2 오 For- # long\n2 3 ev-\n3 6 “er” 오 ba-\n6 7 BY!")
+    == "오0-1000 f오1000-2000 레2000-3000 v어3000-3750 오3750-4500 베4500-5250 이5250-6000 비6000-7000"
+}
+
+test "only a hyphen that's attached, at the very end of its note, splits a word" {
+  lyric = each("love -", "love-,", "love--", "love'-", "love- -", "-love", "love~")
+  expect outline("line a\n0 1 {lyric}\n1 2 2") == "러v0-1000 투1000-2000"
+  expect outline("line a\n0 2 love해-\n2 3 2") == "러v0-1000 해1000-2000 투2000-3000"
+}
+
+test "a split word needs just as many notes as it has parts" {
+  expect problem_in("line a\n0 1 for-\n1 2 -\n2 3 ever")
+    == "2: `forever` is split over 2 notes, but its spelling has 3 parts"
+  expect problem_in("line a\n0 1 b-\n1 2 a-\n2 3 by")
+    == "2: `baby` is split over 3 notes, but its spelling has 2 parts"
+  expect problem_in("line a\n0 1 lo-\n1 2 ve")
+    == "2: `love` is split over 2 notes, but its spelling has 1 part"
+}
+
+test "a split word needs English after its hyphen, in its own line" {
+  rest = each("", "1 2 -", "1 2 비", "1 2 오 by", "1 2 ...\n2 3 by", "line a\n1 2 by")
+  expect problem_in("line a\n0 1 ba-\n{rest}")
+    == "2: `ba-` needs English to go on with on the line's next note"
+}
+
+test "a split word that isn't listed is named whole, at the line where it starts" {
+  expect problem_in("line a\n0 1 love-\n1 2 ly\n2 3 lovely").ends_with(": `lovely` (line 2)")
+}
+
 test "each mistake is reported with its line" {
   expect problem_in("# nothing") == "0: the song has no lines"
   expect problem_in("0 1 가") == "1: expected `line` before this"
