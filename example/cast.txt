@@ -1,9 +1,9 @@
 # Mina has a drawing for every shape in the table.
 character mina
-shapes rest M N S K A EO E O U EU I
+shapes rest M N S K F A EO E O U EU I
 rest rest
 
-# Joon has fewer, so the table's substitutes stand in, and N and K are left out.
+# Joon has fewer, so the table's substitutes stand in, and N, K and F are left out.
 character joon
 shapes idle M A I O
 rest idle

@@ -33,6 +33,10 @@ ending ㅁ ㄻ ㅂ ㅄ ㅍ ㄿ = M
 ending ㄴ ㄵ ㄶ ㄷ ㅌ ㅅ ㅆ ㅈ ㅊ ㅎ ㄹ ㄼ ㄽ ㄾ ㅀ = N
 ending ㄱ ㄲ ㄳ ㄺ ㅋ ㅇ = K
 
+# The Latin letters that words.txt spells with.
+opening f v = F
+ending f v = F
+
 # What to show for a shape that a character lacks, best first.
 substitute EO = O A
 substitute EU = I U

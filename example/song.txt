@@ -1,5 +1,5 @@
 # A short original song. Each note is START END SYLLABLE, in seconds.
-length 12
+length 16
 
 line mina
 0.50 1.00 밤
@@ -27,3 +27,13 @@ line all
 8.50 9.00 불
 9.00 9.50 러
 9.50 11.00 봄
+
+# English is sung as words.txt spells it. A hyphen carries a word on to the next note.
+line mina
+11.50 12.00 Ba-
+12.00 12.50 by,
+12.50 13.00 I'm in
+13.00 13.75 love
+14.00 14.25 for-
+14.25 14.75 ev-
+14.75 15.50 er

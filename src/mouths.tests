@@ -16,7 +16,9 @@ expect read(example).is_closure("M") and not read(example).is_closure("N")
 expect read(example).substitutes_for("EO") == ["O", "A"]
 expect read(example).substitutes_for("A").is_empty()
 
-test "the example has every letter" { expect read(example).entries.size == 19 + 21 + 27 }
+test "the example has every Korean letter" {
+  expect read(example).entries.count((key, _) => key.1 is :hangul(_)) == 19 + 21 + 27
+}
 
 test "a closure may be a shape that only an ending has" {
   expect read("closure M P\nopening ㅁ = M\nending ㅂ = P").is_closure("P")
