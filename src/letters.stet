@@ -1,10 +1,12 @@
 // The letters that a syllable is sung with, whose consonants may be Latin.
 import ./hangul { Block }
 
-// A run of Latin letters, such as th, is one consonant.
-pub type Letter = hangul(Char) | latin(Text)
+// A run of Latin letters, such as th, is one consonant. Frozen keeps every syllable small.
+pub type Letter = hangul(Char) | latin(Frozen<Text>)
 
 pub data Letters { opening: Letter, vowel: Char, ending: Letter? }
+
+pub fn latin(name: Str) -> Letter { :latin(Frozen.of("{name}")) }
 
 pub fn is_latin(word: Str) -> Bool {
   not word.is_empty() and word.bytes.all(byte => byte is 'a'..='z')
@@ -14,7 +16,7 @@ pub Letter is Shown {
   fn text(self) -> Text {
     match self {
       :hangul(letter) => "{letter}"
-      :latin(name) => name
+      :latin(name) => name.value
     }
   }
 }
@@ -32,10 +34,10 @@ pub fn Letters.joined(self) -> Text {
   opening = if @opening is :hangul(letter) { letter } else { 'ㅇ' }
   ending = if @ending is some(:hangul(letter)) { letter } else { none }
   var text = "{Block { opening, vowel: @vowel, ending }.joined()}"
-  if @opening is :latin(name) { text.insert(0, name) }
-  if @ending is some(:latin(name)) { text.add(name) }
+  if @opening is :latin(name) { text.insert(0, name.value) }
+  if @ending is some(:latin(name)) { text.add(name.value) }
   text
 }
 
 expect Letters { opening: :hangul('ㅂ'), vowel: 'ㅏ', ending: :hangul('ㅁ') }.joined() == "밤"
-expect Letters { opening: :latin("th"), vowel: 'ㅣ', ending: :latin("k") }.joined() == "th이k"
+expect Letters { opening: latin("th"), vowel: 'ㅣ', ending: latin("k") }.joined() == "th이k"

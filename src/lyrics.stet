@@ -23,12 +23,12 @@ pub data Spelled { written: Written, letters: Letters, origin: Origin, note: Siz
 pub fn add_tokens(edit tokens: List<Token>, statement: Statement, note: Size) {
   lyric = statement.words[2..].join(" ")
   var found = read_lyric(statement, lyric)
-  ends_with_split = found.last() is some(:english(last)) and lyric.ends_with("{last}-")
+  ends_with_split = found.last() is some(:english(last)) and lyric.ends_with("{last.value}-")
   if found.first() is some(:english(rest))
       and edit tokens.last() is some(token)
       and token.goes_on
       and edit token.written is :english(word) {
-    word.add(rest)
+    word.edit_value(text => text.add(rest.value))
     token.note_count += 1
     token.goes_on = false
     _ = found.remove(0)
@@ -57,7 +57,7 @@ fn read_lyric(statement: Statement, lyric: Str) -> List<Written> {
   var found = List<Written>(), rest = lyric
   while rest.chars.first() is some(character) {
     if english.leading_word(rest) is some(word) {
-      found.push(:english(word))
+      found.push(:english(Frozen.of("{word}")))
       rest = rest[word.size..]
       continue
     }
@@ -85,8 +85,11 @@ pub fn refuse_unlisted(lines: [[Token]], words: Words) {
   var unlisted = Map<Text, Text>()
   for line in lines {
     for token in line {
-      if token.written is :english(word) and words.spelling_of(word) is none {
-        _ = unlisted.get_or_insert(english.key(word), "`{word}` (line {token.line_number})")
+      if token.written is :english(word) and words.spelling_of(word.value) is none {
+        _ = unlisted.get_or_insert(
+          english.key(word.value),
+          "`{word.value}` (line {token.line_number})",
+        )
       }
     }
   }
@@ -104,11 +107,13 @@ pub fn Token.spelled(self, words: Words) -> List<Spelled> {
       Spelled { written: @written, letters: Letters.of(block), origin: :unlisted, note: @note },
     ]
     :english(word) => {
-      parts = words.spelling_of(word) else panic("unlisted words were refused")
+      parts = words.spelling_of(word.value) else panic("unlisted words were refused")
       is_split = @note_count > 1
       if is_split and parts.size != @note_count {
         count = parts.size.with_noun("part", "parts")
-        fail @problem("`{word}` is split over {@note_count} notes, but its spelling has {count}")
+        fail @problem(
+          "`{word.value}` is split over {@note_count} notes, but its spelling has {count}"
+        )
       }
 
       var spelled = List<Spelled>()

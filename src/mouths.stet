@@ -97,7 +97,7 @@ fn Table.add_letters(edit self, statement: Statement, place: Place) {
 }
 
 fn read_letter(statement: Statement, word: Str, place: Place) -> Letter {
-  if place is not :vowel and letters.is_latin(word) { return :latin(word) }
+  if place is not :vowel and letters.is_latin(word) { return letters.latin(word) }
   :hangul(statement.letter(word, place))
 }
 

@@ -33,11 +33,11 @@ test "a letter that the table lacks is named" {
 
 test "a run of small Latin letters is a consonant like any other" {
   table = read("closure P\nopening f th = F\nopening t h = N\nvowel ㅣ = I\nending ㅂ p = P")
-  sung = Letters { opening: :latin("th"), vowel: 'ㅣ', ending: :latin("p") }
+  sung = Letters { opening: letters.latin("th"), vowel: 'ㅣ', ending: letters.latin("p") }
   expect table.shapes_of(sung) == Shapes { opening: "F", glide: none, vowel: "I", ending: "P" }
-  expect table.shapes_of(Letters { ..sung, ending: :latin("f") }) fails MissingLetter {
+  expect table.shapes_of(Letters { ..sung, ending: letters.latin("f") }) fails MissingLetter {
     place: :ending,
-    letter: :latin("f"),
+    letter: letters.latin("f"),
   }
 }
 

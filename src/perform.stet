@@ -121,6 +121,7 @@ fn sing(edit frames: [Drawing], line: Line, character: Character, style: Style) 
   needs = plans.map(plan => Size(plan.poses.sounds().essential_count()))
   closed = character.closed_drawings(style.table)
   var fitted = List<Fitted>()
+  fitted.reserve(plans.size)
   placed = spans.place(line, needs, style.rate)
   prove every i, plan in plans { needs[i] == plan.poses.frames_needed() }
   for i, span in placed {
@@ -152,6 +153,7 @@ fn plan_line(line: Line, character: Character, style: Style) -> List<Plan> {
   }
 
   var plans = List<Plan>()
+  plans.reserve(line.syllables.size)
   for i, sung in style.rules.apply(line.syllables) {
     written = line.syllables[i]
     shapes = style.table.shapes_of(sung) catch MissingLetter { place, letter } {

@@ -85,12 +85,15 @@ fn heading(line: Line, rate: Rate) -> Text {
 
 // An English word is shown once, and set off by spaces.
 fn lyric_text(line: Line) -> Text {
-  pieces = line.syllables.filter_map(syllable => match syllable.written {
-    :korean(_) => "{syllable.written}"
-    :english(word) => if syllable.origin is :starts_word { " {word} " } else { none }
-  })
+  var text = ""
+  for syllable in line.syllables {
+    match syllable.written {
+      :korean(block) => text.push_char(block.joined())
+      :english(word) => if syllable.origin is :starts_word { text.add(" {word.value} ") }
+    }
+  }
 
-  pieces.join("").trim().replace("  ", " ")
+  text.trim().replace("  ", " ")
 }
 
 // The last frame is included.
@@ -107,11 +110,11 @@ fn Review.rows(self, line: [Fitted]) -> Text {
   for syllable in line {
     sung = syllable.plan.sung
     ending = if sung.ending is some(letter) { " {letter}" } else { "" }
-    listed: List<Text> = if syllable.plan.written.origin is :unlisted { [] } else { ["listed"] }
-    remarks = listed + @moves(syllable) + @cuts(syllable).map(cut => cut.remark())
+    var remarks = @moves(syllable) + @cuts(syllable).map(cut => cut.remark())
+    if syllable.plan.written.origin is not :unlisted { remarks.insert(0, "listed") }
     rows.push([
       frames_text(syllable.span),
-      "{syllable.plan.written.written}",
+      syllable.plan.written.written.text(),
       sung.joined(),
       "{sung.opening} {sung.vowel}{ending}",
       @shapes_text(syllable.span),

@@ -11,7 +11,7 @@ pub const everyone = "all"
 const default_legato: Time = timing.second / 10
 
 // What the song has for a syllable: its own block, or the whole English word that it's part of.
-pub type Written = korean(Block) | english(Text)
+pub type Written = korean(Block) | english(Frozen<Text>)
 
 // Whether a syllable's letters are from the word list, and if so, where it is in its word.
 pub type Origin = unlisted | starts_word | continues_word
@@ -49,7 +49,7 @@ pub Written is Shown {
   fn text(self) -> Text {
     match self {
       :korean(block) => "{block.joined()}"
-      :english(word) => word
+      :english(word) => word.value
     }
   }
 }
@@ -89,7 +89,8 @@ pub fn read(text: Str, words: Words = Words.empty()) -> Song {
   sections = source.sections(others, "line")
   drafts = sections.map(section => read_line(section, legato else default_legato))
   lyrics.refuse_unlisted(drafts.map(draft => draft.tokens[..]), words)
-  lines = drafts.map(draft => draft.line(words))
+  var lines = List<Line>()
+  for draft in take drafts { lines.push(draft.line(words)) }
   last = lines.max_by(line => line.end())
     else fail Problem { line_number: none, message: "the song has no lines" }
   if length is some(given) and given < last.end() {

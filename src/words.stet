@@ -56,8 +56,8 @@ fn read_part(statement: Statement, text: Str) -> Part {
     "`{text}` isn't Hangul blocks, with any small Latin letters at the start or the end"
   )
   var part = blocks.map(block => Letters.of(block))
-  if not opening.is_empty() { part[0].opening = :latin(opening) }
-  if not ending.is_empty() { part[part.size - 1].ending = :latin(ending) }
+  if not opening.is_empty() { part[0].opening = letters.latin(opening) }
+  if not ending.is_empty() { part[part.size - 1].ending = letters.latin(ending) }
   part
 }
 
