@@ -2,6 +2,7 @@
 import server/scenarios { CommandResult, check_concurrent, read_file, run_command, write_file }
 import ./model { Settings }
 import ./samples { Sample, Singer }
+import ./spellings
 
 const example_table: Str = embed "../example/mouths.txt"
 const example_rules: Str = embed "../example/rules.txt"
@@ -110,7 +111,10 @@ test "a generated song's cue files and review sheets are those of the plain mode
     write_file("song", sample.text())
     write_file("cast", model.cast_text)
     write_file("rules", settings.rules_text())
-    outcome = run_command("{inputs} -o out --fps {settings.speed.text} --hold {settings.hold}")
+    write_file("mouths", example_table + spellings.latin_table)
+    write_file("words", sample.words_text())
+    options = "--words words --fps {settings.speed.text} --hold {settings.hold}"
+    outcome = run_command("{inputs} -o out {options}")
 
     var stdout = ""
     for singer in Singer.all {

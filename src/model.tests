@@ -4,7 +4,7 @@ import ./samples { Sample, Singer, Timed, TimedLine }
 
 pub const cast_text = """
   character a
-  shapes . M N S K A E I O U
+  shapes . M N S K F A E I O U
   rest .
   character b
   shapes M A I O .
@@ -18,12 +18,12 @@ pub const cast_text = """
   """
 
 // What each of them draws for the shapes, given the example's substitutes.
-const all_shapes = "-MNSKAEIOU"
+const all_shapes = "-MNSKFAEIOU"
 
 table drawings(singer: Singer) -> Str {
-  :a => "-MNSKAEIOU"
-  :b => "-M-I-AIIOO"
-  :c => "-x-o-oooww"
+  :a => "-MNSKFAEIOU"
+  :b => "-M-I--AIIOO"
+  :c => "-x-o--oooww"
 }
 
 fn resting(singer: Singer) -> u8 {
@@ -63,11 +63,12 @@ pub fn Settings.rules_text(self) -> Text {
 }
 
 fn Settings.rule_between(self, first: Timed, next: Timed) -> Rule? {
-  if first.end != next.start { return none }
-  rules = @rules().filter(rule => rule.ending == first.lyric.ending)
-  with_vowel = if next.lyric is :ip { "이" } else { next.lyric.text }
+  if first.end != next.start or next.is_inside_word { return none }
+  if first.sound.ending is not none or next.sound.opening is not none { return none }
+  rules = @rules().filter(rule => rule.ending == first.sound.lyric.ending)
+  with_vowel = if next.sound.lyric is :ip { "이" } else { next.sound.lyric.text }
   rules.first_where(rule => rule.next == with_vowel)
-    else rules.first_where(rule => rule.next == next.lyric.opening)
+    else rules.first_where(rule => rule.next == next.sound.lyric.opening)
 }
 
 // Counts the frames whose middles come no later than this time.
@@ -95,7 +96,7 @@ data Mouth {
 fn Mouth.spare(self) -> Int { @end - @start - 1 - @closures.size }
 
 fn mouths_for(line: [Timed], singer: Singer, settings: Settings) -> List<Mouth> {
-  var shapes = line.map(timed => copy timed.lyric.shapes.bytes)
+  var shapes = line.map(timed => timed.sound.shapes())
   for i in 1..line.size {
     rule = settings.rule_between(line[i - 1], line[i]) else continue
     shapes[i - 1][ending] = rule.shapes[0]
@@ -185,12 +186,14 @@ fn Mouth.cuts(self, frames: [u8], closed: u8) -> List<Text> {
   })
 }
 
-fn Mouth.row(self, own_start: Int, cuts: [Text]) -> Text {
+fn Mouth.row(self, timed: Timed, own_start: Int, cuts: [Text]) -> Text {
   runs = @shown().chunks_by(letter => letter).map(run => "{Char(run[0])}:{run.size}")
   var remarks = copy cuts
   if @start == own_start - 1 { remarks.insert(0, "starts a frame early") }
   if @start == own_start + 1 { remarks.insert(0, "starts a frame late") }
-  "{range_text(@start, @end)} {runs.join(" ")} {remarks.join("; ")}"
+  if timed.is_listed { remarks.insert(0, "listed") }
+  letters = "{timed.written} {timed.sound.opening_text()} {timed.sound.ending_text()}"
+  "{range_text(@start, @end)} {letters} {runs.join(" ")} {remarks.join("; ")}"
 }
 
 fn range_text(start: Int, end: Int) -> Text {
@@ -204,7 +207,9 @@ fn as_seconds(milliseconds: Int) -> Text {
 fn heading(line: TimedLine, settings: Settings) -> Text {
   times = [line.start(), line.end()].map(time => as_seconds((time + 500) / 1000)).join("-")
   frames = range_text(settings.frames_until(line.start()), settings.frames_until(line.end()))
-  "{times} s, frames {frames}, sung by {line.singers.text.replace(" ", " and ")}:"
+  lyric = line.syllables.filter(timed => not timed.is_inside_word).map(timed => timed.written)
+  singers = line.singers.text.replace(" ", " and ")
+  "{times} s, frames {frames}, sung by {singers}: {lyric.join(" ")}"
 }
 
 fn substitutions(mouths: [Mouth], singer: Singer) -> List<Text> {
@@ -242,7 +247,7 @@ pub fn expected(sample: Sample, singer: Singer, settings: Settings) -> Expected 
     if line.singers.include(singer) { sheet.push("frames written sung letters shapes remarks") }
     for i, mouth in mouths[at] {
       own_start = settings.frames_until(line.syllables[i].start)
-      sheet.push(mouth.row(own_start, mouth.cuts(frames, closed)))
+      sheet.push(mouth.row(line.syllables[i], own_start, mouth.cuts(frames, closed)))
     }
   }
 

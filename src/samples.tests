@@ -1,5 +1,6 @@
 // Generated songs, which use every statement that a song file has. Their syllables' times are
 // worked out here from README.md, with none of the program's code.
+import ./spellings { English, Sound, WordList }
 
 // Each block has its letters, and the shapes that the example's table gives them.
 pub table Lyric | text: Str | opening: Str | ending: Str | shapes: Str {
@@ -61,14 +62,39 @@ pub type MoreParts = List<Part> where it.size <= 4
 
 // When a note is sung, after the one before it.
 pub data Beat { gap: Gap?, length: Length }
-pub data Note { beat: Beat, lyric: Lyric, more: MoreLyrics, held: Beat? }
+
+pub data Note {
+  beat: Beat,
+  lyric: Lyric,
+  more: MoreLyrics,
+  held: Beat?,
+  english: (English, Placing)?,
+}
+
+// Where an English word is among a note's blocks. One that's split repeats the note for each part.
+pub type Placing = alone | before | twice_after | split
 
 // A line follows the one before it, unless it comes in as soon as its own singers are free.
 pub data Part { singers: Singers, cuts_in: Bool, note: Note, more: MoreNotes }
 
-pub data Sample { part: Part, more: MoreParts, legato: Legato, outro: Gap?, is_backward: Bool }
+pub data Sample {
+  part: Part,
+  more: MoreParts,
+  legato: Legato,
+  outro: Gap?,
+  is_backward: Bool,
+  words: WordList,
+}
 
-pub data Timed { lyric: Lyric, start: Int, end: Int }
+pub data Timed {
+  written: Text,
+  sound: Sound,
+  is_listed: Bool = false,
+  is_inside_word: Bool = false,  // It follows another syllable of the same listed word.
+  start: Int = 0,
+  end: Int = 0,
+}
+
 pub data TimedLine { singers: Singers, text: Text, syllables: List<Timed> }
 
 pub fn TimedLine.start(self) -> Int { @syllables[0].start }
@@ -83,25 +109,63 @@ pub fn Sample.lines(self) -> List<TimedLine> {
         or Singer.all.any(singer => line.singers.include(singer) and part.singers.include(singer))
     })
 
-    lines.push(part.timed(in_the_way.map(line => line.end()).max() else 0, @legato))
+    var line = part.timed(in_the_way.map(other => other.end()).max() else 0, @legato, @words)
+    spellings.respell(edit line.syllables, @words.korean_words(@blocks()))
+    lines.push(line)
   }
 
   lines
 }
 
-fn Part.timed(self, earliest: Int, legato: Legato) -> TimedLine {
+fn Sample.blocks(self) -> List<Lyric> {
+  notes = ([@part] + @more).flat_map(part => [part.note] + part.more)
+  notes.flat_map(note => [note.lyric] + note.more)
+}
+
+pub fn Sample.words_text(self) -> Text { @words.text(@blocks()) }
+
+// Returns the text and the syllables of each note that this one stands for.
+fn Note.lyrics(self, words: WordList) -> List<(Text, List<Timed>)> {
+  lyrics = [@lyric] + @more
+  blocks = lyrics.map(lyric => lyric.text).join(", ")
+  korean = lyrics.map(lyric => Timed { written: lyric.text, sound: Sound { lyric } })
+  (word, placing) = @english else return [(blocks, korean)]
+  text = word.text
+  var parts = words.spelling(word).map(piece => piece.sounds().map(sound => {
+    Timed { written: text, sound, is_listed: true, is_inside_word: true }
+  }))
+
+  parts[0][0].is_inside_word = false
+  whole = parts.flat_map(part => part)
+  match (placing, parts) {
+    (:before, _) => [("'{text}'{blocks}-", whole + korean)]
+    (:twice_after, _) => [("{blocks}{text}-{text} -", korean + whole + whole)]
+    (:split, [first, last]) => [
+      ("{blocks}{text[..1]}-", korean + first),
+      ("({text[1..]}) {blocks}", last + korean),
+    ]
+    (:split, [first, middle, last]) => [
+      ("{text[..1]}-", first),
+      ("{text[1..3]}-", middle),
+      ("{text[3..]}{blocks}", last + korean),
+    ]
+    else => [(text, whole)]
+  }
+}
+
+fn Part.timed(self, earliest: Int, legato: Legato, words: WordList) -> TimedLine {
   var text = "line {@singers.text}\n", syllables = List<Timed>(), now = earliest
-  for note in [@note] + @more {
+  notes = ([@note] + @more).flat_map(note => note.lyrics(words).map(lyric => (note, lyric)))
+  for (note, (lyric, sharing)) in notes {
     gap = note.beat.gap?.time else 0
     start = now + gap
     now = start + note.beat.length.time
-    lyrics = [note.lyric] + note.more
-    text += "{as_seconds(start)} {as_seconds(now)} {lyrics.map(lyric => lyric.text).join(", ")}\n"
+    text += "{as_seconds(start)} {as_seconds(now)} {lyric}\n"
     if gap <= legato.time and not syllables.is_empty() { syllables[syllables.size - 1].end = start }
 
-    cuts = List.filled_by(lyrics.size + 1, i => start + note.beat.length.time * i / lyrics.size)
-    for i, lyric in lyrics {
-      syllables.push(Timed { lyric, start: cuts[i], end: cuts[i + 1] })
+    cuts = List.filled_by(sharing.size + 1, i => start + note.beat.length.time * i / sharing.size)
+    for i, timed in sharing {
+      syllables.push(Timed { ..timed, start: cuts[i], end: cuts[i + 1] })
     }
 
     if note.held is some(beat) {

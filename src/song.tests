@@ -86,14 +86,21 @@ test "a short gap is sung through, but only within a line" {
 }
 
 test "a generated song is read with its singers, syllables and times" (sample: Sample) {
-  song = read(sample.text())
+  song = read(sample.text(), words.read(sample.words_text()))
   expected = sample.listed().sorted_by(line => line.start())
   expect song.length == sample.length() and song.lines.size == expected.size
   for i, line in song.lines {
     expect Singer.all.map(singer => line.is_sung_by(singer.name))
       == Singer.all.map(singer => expected[i].singers.include(singer))
     expect line.syllables.map(sung => "{sung.written} {sung.start} {sung.end}")
-      == expected[i].syllables.map(timed => "{timed.lyric.text} {timed.start} {timed.end}")
+      == expected[i].syllables.map(timed => "{timed.written} {timed.start} {timed.end}")
+    for at, timed in expected[i].syllables {
+      Syllable { letters, origin, .. } = line.syllables[at]
+      expect "{letters.opening}" == timed.sound.opening_text()
+      expect (letters.ending?.text() else "") == timed.sound.ending_text()
+      expect (origin is not :unlisted) == timed.is_listed
+      expect (origin is :continues_word) == timed.is_inside_word
+    }
   }
 }
 
