@@ -95,6 +95,16 @@ pub fn Rules.apply(self, line: [Syllable]) -> List<Letters> {
     }
   }
 
+  // Nothing is carried inside a listed word, or to or from a Latin letter.
+  claim every i in 1..line.size {
+    (first, next) = (line[i - 1].letters, line[i].letters)
+    if line[i].origin is :continues_word
+        or first.ending is some(:latin(_))
+        or next.opening is :latin(_) {
+      result[i - 1].ending == first.ending and result[i].opening == next.opening
+    }
+  }
+
   List.filled_by(line.size, i => {
     var sung = line[i].letters
     if i > 0 and @outcome(line[i - 1], line[i]) is some(before) { sung.opening = before.opening }

@@ -172,10 +172,10 @@ fn add_note(edit notes: List<Note>, note: Statement, legato: Time) {
 
 fn Draft.line(self, words: Words) -> Line {
   spelled = @tokens.flat_map(token => token.spelled(words))
-  var syllables = spelled
+  shared = spelled
     .chunks_by(syllable => syllable.note)
     .flat_map(sharing => @notes[sharing[0].note].share(sharing))
-  words.respell_korean(edit syllables)
+  syllables = words.respell_korean(shared)
   Line { singers: copy @heading.words[1..], syllables, line_number: @heading.line_number }
 }
 
