@@ -80,8 +80,16 @@ fn is_unsung(character: Char) -> Bool {
     or unicode.is_default_ignorable(character)
 }
 
+spec fn Token.is_unlisted(self, words: Words) -> Bool {
+  @written is :english(word) and words.spelling_of(word.value) is none
+}
+
 // The words are all named at once, so that the animator can list them in one go.
 pub fn refuse_unlisted(lines: [[Token]], words: Words) {
+  claim fails == any line in lines {
+    any token in line { token.is_unlisted(words) }
+  }
+
   var unlisted = Map<Text, Text>()
   for line in lines {
     for token in line {
@@ -100,8 +108,54 @@ pub fn refuse_unlisted(lines: [[Token]], words: Words) {
   }
 }
 
+// A Korean block's own letters, or those of every syllable in an English word's spelling.
+pub spec fn Token.sounds(self, words: Words) -> [Letters] {
+  match @written {
+    :korean(block) => [Letters.of(block)]
+    :english(word) => if words.spelling_of(word.value) is some(parts) {
+      parts.flat_map(part => part)
+    } else {
+      []
+    }
+  }
+}
+
 // Korean blocks stay as they're written, since which words they make up depends on the pauses.
-pub fn Token.spelled(self, words: Words) -> List<Spelled> {
+pub fn spell(tokens: [Token], words: Words) -> List<Spelled> {
+  claim if succeeds {
+    result.map(syllable => syllable.letters) == tokens.flat_map(token => token.sounds(words))
+  }
+
+  var spelled = List<Spelled>()
+  for at, token in tokens {
+    invariant spelled.map(syllable => syllable.letters)
+      == tokens[..at].flat_map(done => done.sounds(words))
+
+    spelled.append(token.spelled(words))
+  }
+
+  spelled
+}
+
+fn Token.spelled(self, words: Words) -> List<Spelled> {
+  claim if succeeds { result.map(syllable => syllable.letters) == @sounds(words) }
+  claim if succeeds {
+    every i, syllable in result {
+      syllable.written == @written
+        and syllable.origin == match @written {
+          :korean(_) => :unlisted
+          :english(_) => if i == 0 { :starts_word } else { :continues_word }
+        }
+    }
+  }
+
+  // A word is only refused if it's split, over more or fewer notes than it has parts.
+  claim fails
+    == (@written is :english(word)
+      and words.spelling_of(word.value) is some(parts)
+      and @note_count > 1
+      and @note_count != parts.size)
+
   match @written {
     :korean(block) => [
       Spelled { written: @written, letters: Letters.of(block), origin: :unlisted, note: @note },
@@ -118,8 +172,13 @@ pub fn Token.spelled(self, words: Words) -> List<Spelled> {
 
       var spelled = List<Spelled>()
       for index, part in parts {
+        invariant spelled.map(syllable => syllable.letters) == parts[..index].flat_map(done => done)
+
         note = if is_split { @note + index } else { @note }
-        for letters in part {
+        for at, letters in part {
+          invariant spelled.map(syllable => syllable.letters)
+            == parts[..index].flat_map(done => done) + part[..at]
+
           origin: Origin = if spelled.is_empty() { :starts_word } else { :continues_word }
           spelled.push(Spelled { written: @written, letters, origin, note })
         }

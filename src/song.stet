@@ -171,23 +171,66 @@ fn add_note(edit notes: List<Note>, note: Statement, legato: Time) {
 }
 
 fn Draft.line(self, words: Words) -> Line {
-  spelled = @tokens.flat_map(token => token.spelled(words))
-  shared = spelled
-    .chunks_by(syllable => syllable.note)
-    .flat_map(sharing => @notes[sharing[0].note].share(sharing))
-  syllables = words.respell_korean(shared)
+  // No syllable is skipped or made up, and only a listed Korean word changes any letters.
+  claim if succeeds {
+    sounds = @tokens.flat_map(token => token.sounds(words))
+    result.syllables.size == sounds.size and every i, syllable in result.syllables {
+      syllable.letters == sounds[i]
+        or (syllable.written is :korean(_) and syllable.origin is not :unlisted)
+    }
+  }
+
+  // No syllable is sung outside the notes, so a pause stays silent.
+  claim if succeeds {
+    every syllable in result.syllables {
+      any note in @notes { note.has(syllable) }
+    }
+  }
+
+  syllables = words.respell_korean(share_notes(@notes, lyrics.spell(@tokens, words)))
   Line { singers: copy @heading.words[1..], syllables, line_number: @heading.line_number }
 }
 
+spec fn Note.has(self, syllable: Syllable) -> Bool {
+  @start <= syllable.start and syllable.end <= @until
+}
+
 // Several syllables on one note share it equally.
-fn Note.share(self, sharing: [Spelled]) -> List<Syllable> {
-  count = sharing.size
-  List.filled_by(count, i => Syllable {
-    written: sharing[i].written,
-    letters: sharing[i].letters,
-    origin: sharing[i].origin,
-    start: @start + (@end - @start) * i / count,
-    end: if i + 1 == count { @until } else { @start + (@end - @start) * (i + 1) / count },
-    line_number: @line_number,
-  })
+fn share_notes(notes: [Note], spelled: [Spelled]) -> List<Syllable> {
+  claim result.size == spelled.size
+  claim every i, syllable in spelled {
+    result[i].written == syllable.written
+      and result[i].letters == syllable.letters
+      and result[i].origin == syllable.origin
+      and syllable.note < notes.size
+      and notes[syllable.note].has(result[i])
+  }
+
+  var counts = List.filled(notes.size, Size(0)), shared = List.filled(notes.size, Size(0))
+  for syllable in spelled { counts[syllable.note] += 1 }
+  var syllables = List<Syllable>()
+  for Spelled { written, letters, origin, note } in spelled {
+    (start, end) = notes[note].share(shared[note], counts[note])
+    syllables.push(Syllable {
+      written,
+      letters,
+      origin,
+      start,
+      end,
+      line_number: notes[note].line_number,
+    })
+
+    shared[note] += 1
+  }
+
+  syllables
+}
+
+// Returns when one of the note's `count` syllables starts and ends.
+fn Note.share(self, index: Size, count: Size) -> (Time, Time) {
+  require index < count
+  claim @start <= result.0 and result.1 <= @until
+
+  start = @start + (@end - @start) * index / count
+  (start, if index + 1 == count { @until } else { @start + (@end - @start) * (index + 1) / count })
 }
