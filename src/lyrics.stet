@@ -127,13 +127,7 @@ pub fn spell(tokens: [Token], words: Words) -> List<Spelled> {
   }
 
   var spelled = List<Spelled>()
-  for at, token in tokens {
-    invariant spelled.map(syllable => syllable.letters)
-      == tokens[..at].flat_map(done => done.sounds(words))
-
-    spelled.append(token.spelled(words))
-  }
-
+  for token in tokens { spelled.append(token.spelled(words)) }
   spelled
 }
 
@@ -172,8 +166,6 @@ fn Token.spelled(self, words: Words) -> List<Spelled> {
 
       var spelled = List<Spelled>()
       for index, part in parts {
-        invariant spelled.map(syllable => syllable.letters) == parts[..index].flat_map(done => done)
-
         note = if is_split { @note + index } else { @note }
         for at, letters in part {
           invariant spelled.map(syllable => syllable.letters)

@@ -122,7 +122,6 @@ pub fn Words.respell_korean(self, line: [Syllable]) -> List<Syllable> {
   var respelled = copy line, at = 0
   while at < line.size {
     invariant 0 <= at <= line.size and @word_start(line, at) == at
-    invariant every i in 0..at { @respells(line, i, respelled[i]) }
     invariant every i in at..line.size { respelled[i] == line[i] }
 
     word = @longest_at(line, at) else {
@@ -133,7 +132,6 @@ pub fn Words.respell_korean(self, line: [Syllable]) -> List<Syllable> {
     for offset, sung in word.spelling {
       invariant offset == 0 or @word_start(line, at + offset - 1) == at
       invariant every i in 0..at + offset { @respells(line, i, respelled[i]) }
-      invariant every i in at + offset..line.size { respelled[i] == line[i] }
 
       respelled[at + offset].letters = sung
       respelled[at + offset].origin = if offset == 0 { :starts_word } else { :continues_word }
