@@ -1,13 +1,15 @@
 # Notes
 
 ## Open questions
-The owner has settled the earlier ones. These two, about English words, were decided without them.
+The owner has settled the earlier ones. These, about `--anticipate`, were decided without them.
 
-- **Does an apostrophe at a split belong to the word?** No, since it isn't between two letters of
-  its note. `it-` and then `'ll` is the word `itll`, and `ma'-` has no hyphen attached. To get
-  `it'll`, split it where there's no apostrophe, as in `i-` and `t'll`.
-- **What does the review sheet show for a letter that a Latin one replaced?** Nothing, since it
-  isn't sung. `f포` is shown as `f오`, and `럽v` as `러v`.
+- **May an opening move into a rest?** No, since rule 4 says that the mouth rests there. So the
+  first vowel after a pause, or after someone else's line, still opens late, and the sheet says
+  "opening on the beat". An opening does move into the singer's own line before, if no frame lies
+  between them.
+- **How short may the vowel before become?** One frame, even if that's less than a hold. An opening
+  that would take all of it stays, since main vowels are kept ahead of other shapes. So does one
+  that follows a syllable with no frame for its vowel, or with no frames at all.
 
 ## Rules that always hold
 1. Every frame of the song has exactly one shape, and my character owns it.
@@ -21,6 +23,10 @@ The owner has settled the earlier ones. These two, about English words, were dec
    word is ever guessed or skipped.
 8. A song that was accepted before there was a word list, and has no listed word, gives the same
    files as it did then.
+9. Where an opening has moved, its glide or vowel starts on the frame where the syllable starts
+   without `--anticipate`.
+10. Without `--anticipate`, every song gives the same files as before there was that option, apart
+    from apostrophes at a split.
 
 ## Other rules
 - Times go up to 24 hours and frame rates from 1 to 1,000, so that the arithmetic is exact.
@@ -36,6 +42,8 @@ The owner has settled the earlier ones. These two, about English words, were dec
   They do end an English word, as an invisible character does. A letter such as é is refused.
 - Only the keyboard's `-` splits a word, and only an English one. Punctuation may come before the
   rest of the word on the next note, but a Korean syllable may not.
+- Apostrophes that touch the letters at a split all belong to the word, so `I'-` and then `'m` is
+  `I''m`. Like `dancin-`, `dancin'-` is a mistake if no English follows it.
 - A Korean word matches across a hold, but not across an English word.
 - A run of Latin letters, such as `th`, is one consonant. The rules file can't name one.
 - Each pair of syllables gets at most one rule, which is chosen by the letters as they're written,
@@ -48,12 +56,15 @@ The owner has settled the earlier ones. These two, about English words, were dec
   unless it's a closure.
 - A syllable with a single frame shows its closure, unless the lips were closed on the frame before.
   The frame after isn't looked at, so a one-frame 엄 in 엄마 loses its vowel, and the sheet marks it.
+- Frames aren't shared out again once openings have moved. So a dropped shape stays dropped, and a
+  syllable that shared the closure of a one-frame 마 before it is marked `CHECK` if that one moves.
 - The mouth table only needs the letters that are sung, but it has to name a closure.
 - A character's name has only letters, digits, - and _, fits in 244 bytes, isn't `all`, and differs
   from the others by more than case. A character with no lines still gets both files.
 - Only the first mistake is reported, except that all the unlisted English words are named together,
   each as it's first written. They're looked up once the song's notes have all been read.
-- On the review sheet, "listed" comes before a syllable's other remarks.
+- On the review sheet, "listed" comes before a syllable's other remarks. It doesn't show a letter
+  that a Latin one replaced, so `f포` is shown as `f오`.
 - Each file is replaced whole or not at all. They're all written before any is put in place, up to
   200 files or 64 MiB at a time, so a disk that fills up leaves the earlier ones as they were. A
   kill or a disk error while they're being put in place can leave some old and some new.
