@@ -11,6 +11,19 @@ pub fn leading_word(text: Str) -> Str? {
   unicode.trim_where(run, is_apostrophe)
 }
 
+// Returns the apostrophes that touch the front of a lyric's first word.
+pub fn apostrophes_before_word(lyric: Str) -> Str {
+  (before, _) = unicode.split_prefix_where(lyric, c => not is_letter_or_digit(c))
+  unicode.split_suffix_where(before, is_apostrophe).1
+}
+
+// If a lyric ends with a hyphen that splits a word, returns any apostrophes between the two.
+pub fn apostrophes_before_split(lyric: Str) -> Str? {
+  (before, apostrophes) = unicode.split_suffix_where(try lyric.strip_suffix("-"), is_apostrophe)
+  (_, letters) = unicode.split_suffix_where(before, is_letter_or_digit)
+  if letters.is_empty() { none } else { apostrophes }
+}
+
 // Two words are the same if they have the same key.
 pub fn key(word: Str) -> Text { word.lower_ascii().replace("’", "'") }
 

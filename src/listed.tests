@@ -76,6 +76,16 @@ test "a split word goes on past a hold and a pause" with scenarios {
   })
 }
 
+test "a word can be split on either side of its apostrophe" with scenarios {
+  with_tool(() => {
+    expect sing("line mina\n0 0.5 I-\n0.5 1 'm\n1 1.5 I’-\n1.5 2 m\n", "i'm = 아 임\n")
+      == summary("mina: 48 frames, 4 syllables, 0 simplified, 0 to check")
+    expect cues() == "A:12 I:10 M:2 A:12 I:10 M:2"
+    expect sing("line mina\n0 1 we-\n1 2 'll\n", "well = 에 엔\n")
+      == mistake("song.txt: these English words need a spelling in --words: `we'll` (line 2)")
+  })
+}
+
 test "a Latin consonant can be dropped or left out, and is only needed if it's sung"
     with scenarios {
   with_tool(() => {

@@ -23,12 +23,11 @@ pub data Spelled { written: Written, letters: Letters, origin: Origin, note: Siz
 pub fn add_tokens(edit tokens: List<Token>, statement: Statement, note: Size) {
   lyric = statement.words[2..].join(" ")
   var found = read_lyric(statement, lyric)
-  ends_with_split = found.last() is some(:english(last)) and lyric.ends_with("{last.value}-")
   if found.first() is some(:english(rest))
       and edit tokens.last() is some(token)
       and token.goes_on
       and edit token.written is :english(word) {
-    word.edit_value(text => text.add(rest.value))
+    word.edit_value(text => text.add("{english.apostrophes_before_word(lyric)}{rest.value}"))
     token.note_count += 1
     token.goes_on = false
     _ = found.remove(0)
@@ -41,7 +40,12 @@ pub fn add_tokens(edit tokens: List<Token>, statement: Statement, note: Size) {
     tokens.push(Token { written, note, line_number: statement.line_number })
   }
 
-  tokens[tokens.size - 1].goes_on = ends_with_split
+  edit last = tokens[tokens.size - 1]
+  if english.apostrophes_before_split(lyric) is some(apostrophes)
+      and edit last.written is :english(word) {
+    word.edit_value(text => text.add(apostrophes))
+    last.goes_on = true
+  }
 }
 
 // Fails if the last word has a hyphen, once it's known that no English follows it.

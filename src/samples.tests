@@ -141,13 +141,13 @@ fn Note.lyrics(self, words: WordList) -> List<(Text, List<Timed>)> {
     (:before, _) => [("'{text}'{blocks}-", whole + korean)]
     (:twice_after, _) => [("{blocks}{text}-{text} -", korean + whole + whole)]
     (:split, [first, last]) => [
-      ("{blocks}{text[..1]}-", korean + first),
-      ("({text[1..]}) {blocks}", last + korean),
+      ("{blocks}{text[..word.cut]}-", korean + first),
+      ("({text[word.cut..]}) {blocks}", last + korean),
     ]
     (:split, [first, middle, last]) => [
       ("{text[..1]}-", first),
-      ("{text[1..3]}-", middle),
-      ("{text[3..]}{blocks}", last + korean),
+      ("{text[1..word.cut]}-", middle),
+      ("{text[word.cut..]}{blocks}", last + korean),
     ]
     else => [(text, whole)]
   }

@@ -128,9 +128,26 @@ test "each note of a split word takes one part, past any hold or pause" {
 }
 
 test "only a hyphen that's attached, at the very end of its note, splits a word" {
-  lyric = each("love -", "love-,", "love--", "love'-", "love- -", "-love", "love~")
+  lyric = each("love -", "love-,", "love--", "love '-", "love-'", "love- -", "-love", "love~")
   expect outline("line a\n0 1 {lyric}\n1 2 2") == "러v0-1000 투1000-2000"
   expect outline("line a\n0 2 love해-\n2 3 2") == "러v0-1000 해1000-2000 투2000-3000"
+}
+
+test "apostrophes that touch the letters at a split belong to the word" {
+  (lyrics, word) = each(
+    ("we- / 'd", "we'd"),
+    ("we’- / d", "we’d"),
+    ("we'- / 'd", "we''d"),
+    ("we''- / d", "we''d"),
+    ("'we- / (’d')", "we’d"),
+    ("오'rock- / 'n'- / roll'오", "rock'n'roll"),
+    ("we- / ' d", "wed"),
+    ("we- / '(d)", "wed"),
+    ("we- / ‘d", "wed"),
+  )
+  var text = "line a\n"
+  for at, lyric in lyrics.split_text(" / ").list() { text += "{at} {at + 1} {lyric}\n" }
+  expect problem_in(text).ends_with("--words: `{word}` (line 2)")
 }
 
 test "a split word needs just as many notes as it has parts" {
@@ -146,6 +163,8 @@ test "a split word needs English after its hyphen, in its own line" {
   rest = each("", "1 2 -", "1 2 비", "1 2 오 by", "1 2 ...\n2 3 by", "line a\n1 2 by")
   expect problem_in("line a\n0 1 ba-\n{rest}")
     == "2: `ba-` needs English to go on with on the line's next note"
+  expect problem_in("line a\n0 1 dancin'-\n{rest}")
+    == "2: `dancin'-` needs English to go on with on the line's next note"
 }
 
 test "a split word that isn't listed is named whole, at the line where it starts" {

@@ -45,12 +45,14 @@ fn Piece.text(self) -> Text {
   "{@opening?.name else ""}{blocks}{@ending?.name else ""}"
 }
 
-// Two words, each in two ways. They can be split after their first and third letters.
-pub table English | text: Str {
-  plain           | "forever"
-  loud            | "FOREVER"
-  straight        | "2day's"
-  curly           | "2DAY’S"
+// Two words, in several ways. A word's last split is after `cut` bytes, and any other is after one.
+pub table English | text: Str | cut: Size {
+  plain           | "forever" | 3
+  loud            | "FOREVER" | 3
+  straight        | "2day's"  | 3
+  curly           | "2DAY’S"  | 3
+  cut_before      | "2day's"  | 4
+  cut_after       | "2DAY’S"  | 7
 }
 
 // A Korean word is taken from the song's own blocks, without regard to pauses, lines or English, so
