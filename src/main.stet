@@ -3,6 +3,7 @@ import cli
 import file_changes { SaveBatch, SaveOptions }
 import io
 import system
+import ./beat
 import ./carry { Rules }
 import ./cast
 import ./cues
@@ -25,6 +26,7 @@ data Options {
   out: cli.File,                                // the folder to write to
   fps: Rate = Rate { frames: 24, seconds: 1 },  // frames a second, such as 25 or 29.97
   hold: Hold = 2,                               // how many frames a consonant or a glide lasts
+  anticipate: Bool,                             // make each opening just before its note
 }
 
 Options is cli.Cli { song as "SONG", out as "-o --out DIR", fps as "--fps RATE" }
@@ -89,10 +91,11 @@ fn run(options: Options) {
     hold: options.hold,
   }
 
-  performances = perform.by_cast(lyrics, characters, style) catch problem {
+  var performances = perform.by_cast(lyrics, characters, style) catch problem {
     fail mistake_in(options.song, problem)
   }
 
+  if options.anticipate { performances = beat.anticipate(performances) }
   save(performances, lyrics, style, options) catch io.Error(e) {
     fail Failure { fault: :not_saved, message: "not every file was saved: {e.unquoted()}" }
   }

@@ -18,8 +18,11 @@ pub data Style { table: Table, rules: Rules, rate: Rate, hold: Hold }
 // A syllable once endings have been carried, and how a character would show it given time.
 pub data Plan { written: Syllable, sung: Letters, shapes: Shapes, poses: Poses }
 
-// A syllable as it went into the frames.
-pub data Fitted { plan: Plan, span: Span, shares: Shares }
+// What anticipation did with a syllable's opening. One with no frames is left as it was shared.
+pub type Opening = as_shared | moved | stayed
+
+// A syllable as it went into the frames. Its span includes its opening, wherever that is.
+pub data Fitted { plan: Plan, span: Span, shares: Shares, opening: Opening = :as_shared }
 
 pub data Performance {
   character: Character,

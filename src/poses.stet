@@ -196,8 +196,12 @@ pub fn Poses.draw(self, edit frames: [Drawing], hold: Hold, lips_are_closed: Boo
   claim @are_drawn(frames, result, hold, lips_are_closed)
 
   shares = fit.share(@sounds(), frames.size, hold, lips_are_closed)
-  for offset, edit drawing in frames { drawing = @drawing_at(shares, offset) }
+  @draw_shares(edit frames, shares)
   shares
+}
+
+pub fn Poses.draw_shares(self, edit frames: [Drawing], shares: Shares) {
+  for offset, edit drawing in frames { drawing = @drawing_at(shares, offset) }
 }
 
 // Returns the drawing for a frame, counted from the start of the syllable.

@@ -140,7 +140,7 @@ fn Review.moves(self, syllable: Fitted) -> List<Text> {
 }
 
 fn Review.cuts(self, syllable: Fitted) -> List<Cut> {
-  Fitted { plan, span, shares } = syllable
+  Fitted { plan, span, shares, .. } = syllable
   var cuts = List<Cut>()
   if shares.opening == 0 and plan.poses.opening is some(pose) {
     cuts.push(@consonant_cut(pose, plan.shapes.opening, span.start - 1))

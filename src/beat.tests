@@ -1,0 +1,133 @@
+// Openings that move or stay, run through the real main. The first four cases are the owner's.
+import server/scenarios { CommandResult, read_file, run_command, write_file }
+import ./main
+
+const mouth_table = """
+  closure M
+  opening ㅁ ㅂ = M
+  opening ㄴ ㄷ ㄹ = N
+  opening ㅆ = S
+  opening ㅇ ㅎ = -
+  opening f v = F
+  vowel ㅏ = A
+  vowel ㅓ = EO
+  vowel ㅐ ㅔ = E
+  vowel ㅗ = O
+  vowel ㅣ = I
+  vowel ㅘ = O A
+  ending ㅁ ㅂ = M
+  ending ㄴ = N
+  ending v = F
+  """
+
+const mina = "character mina\nshapes rest M N S F A EO E O I\nrest rest\n"
+const duet = "{mina}character joon\nshapes idle M A EO E O I\nrest idle\n"
+
+fn with_tool(scene: fn()) { scenarios.run(main.main, autostart: false, scene) }
+
+fn sing(song: Str, options: Str = "--anticipate", cast: Str = mina) -> CommandResult {
+  write_file("song.txt", song)
+  write_file("mouths.txt", mouth_table)
+  write_file("cast.txt", cast)
+  run_command("song.txt --mouths mouths.txt --cast cast.txt {options} --out cues")
+}
+
+// Returns a singer's cues, as in M:2 A:4.
+fn cues(singer: Str = "mina") -> Text {
+  rows = (read_file("cues/{singer}.cues.csv") else panic("it was saved")).lines()
+  shapes = rows[1..].map(row => row.split(',').last() else panic("a row has cells"))
+  shapes.chunks_by(shape => shape).map(run => "{run[0]}:{run.size}").join(" ")
+}
+
+// Returns Mina's cues for a duet in which times are also frames.
+fn anticipated(song: Str) -> Text {
+  expect sing(song, "--anticipate --fps 1", duet).exit_code == 0
+  cues()
+}
+
+fn summary(text: Str) -> CommandResult { CommandResult { stdout: "{text}\n" } }
+
+test "an opening takes the end of the vowel before it, and pushes an ending earlier"
+    with scenarios {
+  with_tool(() => {
+    expect sing("line mina\n0 0.5 아\n0.5 1 밤\n1 1.5 나\n")
+      == summary("mina: 36 frames, 3 syllables, 0 simplified, 0 to check")
+    expect cues() == "A:10 M:2 A:8 M:2 N:2 A:12"
+  })
+}
+
+test "carried and Latin openings move, a glide lands on the beat, and frame 0 stays"
+    with scenarios {
+  with_tool(() => {
+    write_file("words.txt", "far = f아\n")
+    write_file("rules.txt", "ㅁ ㅇ = - ㅁ\n")
+    options = "--words words.txt --rules rules.txt --anticipate"
+    expect sing("line mina\n0 0.5 밤\n0.5 1 에\n1 1.5 봐\n1.5 2 far\n", options)
+      == summary("mina: 48 frames, 4 syllables, 0 simplified, 0 to check")
+    expect cues() == "M:2 A:8 M:2 E:10 M:2 O:2 A:8 F:2 A:12"
+  })
+}
+
+test "each singer moves just the openings that they show" with scenarios {
+  with_tool(() => {
+    expect sing("line all\n0.5 1 아\n1 1.5 나\n", "--hold 3 --anticipate", duet) == summary("""
+      mina: 36 frames, 2 syllables, 0 simplified, 0 to check
+      joon: 36 frames, 2 syllables, 0 simplified, 0 to check
+      """)
+    expect cues() == "rest:12 A:9 N:3 A:12" and cues("joon") == "idle:12 A:24"
+  })
+}
+
+test "a syllable that only had its closure gains its vowel" with scenarios {
+  with_tool(() => {
+    song = "line mina\n0 1 아\n1 1.01 바\n"
+    expect sing(song) == summary("mina: 24 frames, 2 syllables, 0 simplified, 0 to check")
+    expect cues() == "A:22 M:1 A:1"
+    expect sing(song, "") == summary("mina: 24 frames, 2 syllables, 1 simplified, 1 to check")
+    expect cues() == "A:23 M:1"
+  })
+}
+
+test "an opening doesn't move into a pause, an intro or someone else's line" with scenarios {
+  with_tool(() => {
+    expect anticipated("line mina\n4 8 마") == "rest:4 M:2 A:2"
+    expect anticipated("line mina\n0 6 오\n7 11 마") == "O:6 rest:1 M:2 A:2"
+    expect anticipated("line joon\n0 6 오\nline mina\n6 10 마") == "rest:6 M:2 A:2"
+    expect cues("joon") == "O:6 idle:4"
+  })
+}
+
+test "an opening moves into the singer's own line before, if they touch" with scenarios {
+  with_tool(() => {
+    harmony = each("", "line joon\n2 8 이\n")
+    expect anticipated("line mina\n6 10 마\n{harmony}line mina\n0 6 온") == "O:2 N:2 M:2 A:4"
+  })
+}
+
+test "the vowel before keeps at least a frame, and so do its closures" with scenarios {
+  with_tool(() => {
+    expect anticipated("line mina\n0 3 오\n3 7 마") == "O:1 M:2 A:4"
+    expect anticipated("line mina\n0 2 오\n2 6 마") == "O:2 M:2 A:2"
+    expect anticipated("line mina\n0 6 봄\n6 10 나") == "M:2 O:2 M:2 N:2 A:2"
+  })
+}
+
+test "a vowel that its own opening made longer has more to give" with scenarios {
+  with_tool(() => {
+    expect anticipated("line mina\n0 3 오\n3 15 마노마") == "O:1 M:2 A:2 N:2 O:2 M:2 A:4"
+    expect anticipated("line mina\n0 2 오\n2 14 마노마") == "O:2 M:2 A:2 N:2 O:2 M:2 A:2"
+  })
+}
+
+test "an opening stays after a syllable that has no frames" with scenarios {
+  with_tool(() => {
+    expect anticipated("line mina\n0 6 오\nline mina\n6 6.1 이\nline mina\n6.1 10 마")
+      == "O:6 M:2 A:2"
+  })
+}
+
+test "the option takes no value" with scenarios {
+  with_tool(() => {
+    expect sing("line mina\n0 1 아", "--anticipate=2").exit_code == 2
+  })
+}
