@@ -24,6 +24,11 @@ pub type Opening = as_shared | moved | stayed
 // A syllable as it went into the frames. Its span includes its opening, wherever that is.
 pub data Fitted { plan: Plan, span: Span, shares: Shares, opening: Opening = :as_shared }
 
+// Where the syllable started when the frames were shared out.
+pub fn Fitted.shared_start(self) -> Int {
+  if @opening is :moved { @span.start + @shares.opening } else { @span.start }
+}
+
 pub data Performance {
   character: Character,
   frames: List<Drawing>,

@@ -112,6 +112,7 @@ fn Review.rows(self, line: [Fitted]) -> Text {
     ending = if sung.ending is some(letter) { " {letter}" } else { "" }
     var remarks = @moves(syllable) + @cuts(syllable).map(cut => cut.remark())
     if syllable.plan.written.origin is not :unlisted { remarks.insert(0, "listed") }
+    if syllable.opening is :stayed { remarks.push("opening on the beat") }
     rows.push([
       frames_text(syllable.span),
       syllable.plan.written.written.text(),
@@ -131,11 +132,12 @@ fn Review.shapes_text(self, span: Span) -> Text {
   runs.map(run => "{@performance.character.drawings[run[0]]}:{run.size}").join(" ")
 }
 
+// These are about borrowing, so an opening that has moved doesn't count.
 fn Review.moves(self, syllable: Fitted) -> List<Text> {
   own = spans.nearest(syllable.plan.written, @style.rate)
   var moves = List<Text>()
-  if syllable.span.start < own.start { moves.push("starts a frame early") }
-  if syllable.span.start > own.start { moves.push("starts a frame late") }
+  if syllable.shared_start() < own.start { moves.push("starts a frame early") }
+  if syllable.shared_start() > own.start { moves.push("starts a frame late") }
   moves
 }
 
