@@ -113,12 +113,13 @@ test "a generated song's cue files and review sheets are those of the plain mode
     write_file("rules", settings.rules_text())
     write_file("mouths", example_table + spellings.latin_table)
     write_file("words", sample.words_text())
-    options = "--words words --fps {settings.speed.text} --hold {settings.hold}"
+    (anticipates, flag) = each((false, ""), (true, "--anticipate"))
+    options = "--words words --fps {settings.speed.text} --hold {settings.hold} {flag}"
     outcome = run_command("{inputs} -o out {options}")
 
     var stdout = ""
     for singer in Singer.all {
-      expected = model.expected(sample, singer, settings)
+      expected = model.expected(sample, singer, settings, anticipates)
       expect read_file("out/{singer.name}.cues.csv") == expected.cue_file(settings.speed)
       sheet = read_file("out/{singer.name}.review.txt") else panic("it was saved")
       expect model.without_hangul(sheet) == expected.sheet

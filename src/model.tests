@@ -91,6 +91,8 @@ data Mouth {
   closures: List<Int>,
   start: Int,
   end: Int,
+  lead: Int = 0,  // How many frames its opening has moved.
+  has_stayed: Bool = false,
 }
 
 fn Mouth.spare(self) -> Int { @end - @start - 1 - @closures.size }
@@ -171,6 +173,22 @@ fn Mouth.shown(self) -> List<u8> {
   [opening, glide, vowel, ending].flat_map(place => List.filled(@counts[place], @drawn[place]))
 }
 
+// Cuts the opening's length out of the vowel before, and pastes as much into the syllable's own.
+fn Mouth.anticipate(edit self, edit before: Mouth, edit frames: List<u8>) {
+  length = @counts[opening]
+  if before.end != @start or before.counts[vowel] - length < 1 { return }
+  for _ in 0..length {
+    _ = frames.remove(before.start + before.counts[opening] + before.counts[glide])
+    before.counts[vowel] -= 1
+    before.end -= 1
+    @start -= 1
+    frames.insert(@start + length + @counts[glide], @drawn[vowel])
+    @counts[vowel] += 1
+  }
+
+  @lead = length
+}
+
 // A remark on each drawing that got no frames. A closure isn't lost if the lips are closed on the
 // frame beside it.
 fn Mouth.cuts(self, frames: [u8], closed: u8) -> List<Text> {
@@ -189,9 +207,10 @@ fn Mouth.cuts(self, frames: [u8], closed: u8) -> List<Text> {
 fn Mouth.row(self, timed: Timed, own_start: Int, cuts: [Text]) -> Text {
   runs = @shown().chunks_by(letter => letter).map(run => "{Char(run[0])}:{run.size}")
   var remarks = copy cuts
-  if @start == own_start - 1 { remarks.insert(0, "starts a frame early") }
-  if @start == own_start + 1 { remarks.insert(0, "starts a frame late") }
+  if @start + @lead == own_start - 1 { remarks.insert(0, "starts a frame early") }
+  if @start + @lead == own_start + 1 { remarks.insert(0, "starts a frame late") }
   if timed.is_listed { remarks.insert(0, "listed") }
+  if @has_stayed { remarks.push("opening on the beat") }
   letters = "{timed.written} {timed.sound.opening_text()} {timed.sound.ending_text()}"
   "{range_text(@start, @end)} {letters} {runs.join(" ")} {remarks.join("; ")}"
 }
@@ -223,7 +242,7 @@ fn substitutions(mouths: [Mouth], singer: Singer) -> List<Text> {
 // A singer's drawing on every frame, their summary, and their review sheet without its Hangul.
 pub data Expected { frames: List<u8>, summary: Text, sheet: List<Text> }
 
-pub fn expected(sample: Sample, singer: Singer, settings: Settings) -> Expected {
+pub fn expected(sample: Sample, singer: Singer, settings: Settings, anticipates: Bool) -> Expected {
   var frames = List.filled(settings.frames_until(sample.length()), resting(singer))
   lines = sample.listed().sorted_by(line => line.start())
   var mouths = lines.map(line => {
@@ -238,14 +257,22 @@ pub fn expected(sample: Sample, singer: Singer, settings: Settings) -> Expected 
     }
   }
 
-  all = mouths.flat_map(line => line)
+  var all = mouths.flat_map(line => line)
+  if anticipates {
+    for i in 1..all.size { all[i].anticipate(edit all[i - 1], edit frames) }
+    for edit mouth in all { mouth.has_stayed = mouth.lead < mouth.counts[opening] }
+  }
+
   summary = summary_of(frames.size, all.map(mouth => mouth.cuts(frames, closed)))
   rate = "Frames a second: {settings.speed.shown}. Hold: {settings.hold}."
   var sheet = ["Review sheet for {singer.name}", summary, rate] + substitutions(all, singer)
+  var sung = 0
   for at, line in lines {
     sheet.push(heading(line, settings))
     if line.singers.include(singer) { sheet.push("frames written sung letters shapes remarks") }
-    for i, mouth in mouths[at] {
+    for i in 0..mouths[at].size {
+      mouth = all[sung]
+      sung += 1
       own_start = settings.frames_until(line.syllables[i].start)
       sheet.push(mouth.row(line.syllables[i], own_start, mouth.cuts(frames, closed)))
     }
