@@ -1,23 +1,62 @@
 // Lands vowels on the beat, by moving each opening to just before its syllable.
-import ./cast { Drawing }
-import ./perform { Fitted, Performance }
+part beat_promises
+
+import ./cast { Character, Drawing }
+import ./fit { Shares }
+import ./perform { Fitted, Opening, Performance, Style }
+import ./poses { Poses }
+import ./song { Song }
 
 // Returns the performances with every opening moved that can be.
 pub fn anticipate(take performances: List<Performance>) -> List<Performance> {
-  var moved = performances
-  for edit performance in moved {
-    move_openings(edit performance.fitted)
-    redraw(edit performance.frames, performance.fitted)
+  proved require every performance in performances {
+    performance.shows_syllables() and perform.are_as_shared(performance.fitted)
   }
 
+  claim are_anticipated(result, old performances)
+
+  var moved = performances
+  for edit performance in moved { anticipate_one(edit performance) }
   moved
+}
+
+fn anticipate_one(edit performance: Performance) {
+  proved require performance.shows_syllables() and perform.are_as_shared(performance.fitted)
+  claim is_anticipated(performance, old performance)
+
+  spec shared = performance.fitted
+  move_openings(edit performance.fitted)
+  proof moving_keeps_order(performance.fitted, shared)
+  redraw(edit performance.frames, performance.fitted)
 }
 
 // The syllable before may be in an earlier line, with other singers' empty ones in between.
 fn move_openings(edit lines: [List<Fitted>]) {
+  proved require perform.are_as_shared(lines)
+  proved require every line in lines {
+    every syllable in line {
+      fit.total(syllable.shares) == syllable.span.end - syllable.span.start
+    }
+  }
+
+  claim are_moved(lines, old lines)
+
+  spec shared = lines
   var last: (Size, Size)? = none
   for at in 0..lines.size {
+    invariant last == position_before(shared, at, 0)
+    invariant are_kept(lines, shared)
+    invariant are_untouched_from(lines, shared, at, 0)
+    invariant keeps_end(lines, shared, last)
+    invariant follow_rule_up_to(lines, shared, at, 0)
+
     for i in 0..lines[at].size {
+      invariant last == position_before(shared, at, i)
+      invariant are_kept(lines, shared)
+      invariant are_untouched_from(lines, shared, at, i)
+      invariant keeps_end(lines, shared, last)
+      invariant follow_rule_up_to(lines, shared, at, i)
+
       length = lines[at][i].shares.opening
       if length > 0 {
         if last is some((line, j)) and has_room(lines[line][j], lines[at][i]) {
@@ -42,8 +81,29 @@ fn has_room(before: Fitted, next: Fitted) -> Bool {
 }
 
 fn redraw(edit frames: [Drawing], lines: [List<Fitted>]) {
-  for line in lines {
-    for Fitted { plan, span, shares, .. } in line {
+  proved require perform.are_in_order(lines)
+  proved require every line in lines {
+    every syllable in line { syllable.can_fill(frames.size) }
+  }
+
+  claim every line in lines {
+    every syllable in line { syllable.fills(frames) }
+  }
+
+  claim every frame, drawing in frames { drawing == (old frames)[frame] or covers(lines, frame) }
+
+  for at, line in lines {
+    invariant every done in lines[..at] {
+      every syllable in done { syllable.fills(frames) }
+    }
+
+    for i, Fitted { plan, span, shares, .. } in line {
+      invariant every done in lines[..at] {
+        every syllable in done { syllable.fills(frames) }
+      }
+
+      invariant every syllable in line[..i] { syllable.fills(frames) }
+
       plan.poses.draw_shares(edit frames[span.start..span.end], shares)
     }
   }

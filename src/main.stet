@@ -65,8 +65,21 @@ fn run(options: Options) {
     saved_style.rate == options.fps
       and saved_style.hold == options.hold
       and any perform.by_cast(_, _, used_style) returned worked_out {
-        identical(worked_out, saved) and identical(used_style, saved_style)
+        identical(used_style, saved_style)
+          and if options.anticipate {
+            beat.are_anticipated(saved, worked_out)
+          } else {
+            identical(worked_out, saved)
+          }
       }
+  }
+
+  // Whether or not openings move, every frame has an owned drawing, and a silent mouth rests.
+  claim before save(saved, saved_song, saved_style, _) {
+    every performance in saved {
+      performance.fills_song(saved_song, saved_style.rate)
+        and performance.rests_when_silent(saved_song, saved_style.rate)
+    }
   }
 
   // A mistake in a file leaves the output as it was.
@@ -95,7 +108,16 @@ fn run(options: Options) {
     fail mistake_in(options.song, problem)
   }
 
-  if options.anticipate { performances = beat.anticipate(performances) }
+  if options.anticipate {
+    spec shared = performances
+    performances = beat.anticipate(performances)
+    prove every i, moved in performances {
+      moved.fills_song(lyrics, style.rate) and moved.rests_when_silent(lyrics, style.rate)
+    } by {
+      beat.keeps_promises(moved, shared[i], lyrics, style)
+    }
+  }
+
   save(performances, lyrics, style, options) catch io.Error(e) {
     fail Failure { fault: :not_saved, message: "not every file was saved: {e.unquoted()}" }
   }

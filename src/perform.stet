@@ -55,6 +55,12 @@ pub fn by_cast(song: Song, characters: [Character], style: Style) -> List<Perfor
     }
   }
 
+  claim if succeeds {
+    every performance in result {
+      performance.shows_syllables() and are_as_shared(performance.fitted)
+    }
+  }
+
   for line in song.lines { check_singers(line, characters) }
   characters.map(character => by_character(song, character, style))
 }
@@ -76,6 +82,7 @@ fn by_character(song: Song, character: Character, style: Style) -> Performance {
   claim if succeeds { result.fills_song(song, style.rate) }
   claim if succeeds { result.rests_when_silent(song, style.rate) }
   claim if succeeds { result.sings_own_lines(song, style) }
+  claim if succeeds { are_in_order(result.fitted) and are_as_shared(result.fitted) }
 
   var frames = List.filled(style.rate.frame_at(song.length), character.rest)
   var fitted = List.filled(song.lines.size, List<Fitted>()), busy_until: Time = 0
@@ -94,6 +101,8 @@ fn by_character(song: Song, character: Character, style: Style) -> Performance {
         fitted[j].is_empty()
       }
     }
+
+    invariant are_in_order(fitted) and are_as_shared(fitted)
 
     if not line.is_sung_by(character.name) { continue }
     if line.start() < busy_until {
@@ -124,6 +133,13 @@ fn sing(edit frames: [Drawing], line: Line, character: Character, style: Style) 
   claim if succeeds { fits_line(result, line, character, style) }
   claim if succeeds { are_shown(result, frames, character, style) }
   claim if succeeds { end_by(result, style.rate.frame_at(line.end())) }
+  claim if succeeds {
+    every i, syllable in result {
+      syllable.opening is :as_shared
+        and style.rate.frame_at(line.start()) <= syllable.span.start
+        and end_by(result[..i], syllable.span.start)
+    }
+  }
 
   plans = plan_line(line, character, style)
   needs = plans.map(plan => Size(plan.poses.sounds().essential_count()))

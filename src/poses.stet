@@ -151,7 +151,7 @@ spec fn Poses.move_lips(self, frames: [Drawing], lips_are_closed: Bool) -> Bool 
 }
 
 // Whether the frames show each pose for just its share, in the order that they're sung.
-spec fn Poses.fill(self, frames: [Drawing], shares: Shares) -> Bool {
+pub spec fn Poses.fill(self, frames: [Drawing], shares: Shares) -> Bool {
   vowel_start = shares.opening + shares.glide
   frames.size == fit.total(shares)
     and (shares.opening == 0
@@ -162,6 +162,14 @@ spec fn Poses.fill(self, frames: [Drawing], shares: Shares) -> Bool {
     and (shares.ending == 0
       or (@ending is some(ending)
         and is_held(frames, ending.drawing, vowel_start + shares.vowel, shares.ending)))
+}
+
+// Whether the shares add up, and are only for poses that there are.
+pub spec fn Poses.can_fill(self, frame_count: Int, shares: Shares) -> Bool {
+  frame_count == fit.total(shares)
+    and (shares.opening == 0 or @opening is not none)
+    and (shares.glide == 0 or @glide is not none)
+    and (shares.ending == 0 or @ending is not none)
 }
 
 // Whether every pose is shown for a hold, if the syllable is long enough for any four.
@@ -201,6 +209,9 @@ pub fn Poses.draw(self, edit frames: [Drawing], hold: Hold, lips_are_closed: Boo
 }
 
 pub fn Poses.draw_shares(self, edit frames: [Drawing], shares: Shares) {
+  proved require @can_fill(frames.size, shares)
+  claim @fill(frames, shares)
+
   for offset, edit drawing in frames { drawing = @drawing_at(shares, offset) }
 }
 

@@ -6,12 +6,12 @@ spec fn are_owned_by(frames: [Drawing], character: Character) -> Bool {
 }
 
 // Every frame of the song has one drawing, which the character owns.
-spec fn Performance.fills_song(self, song: Song, rate: Rate) -> Bool {
+pub spec fn Performance.fills_song(self, song: Song, rate: Rate) -> Bool {
   @frames.size == rate.frame_at(song.length) and are_owned_by(@frames, @character)
 }
 
 // The mouth only moves while one of the character's own syllables is being sung.
-spec fn Performance.rests_when_silent(self, song: Song, rate: Rate) -> Bool {
+pub spec fn Performance.rests_when_silent(self, song: Song, rate: Rate) -> Bool {
   every frame, drawing in @frames {
     drawing == @character.rest or any line in song.lines {
       line.is_sung_by(@character.name) and spans.is_sung_at(frame, line, rate)
@@ -20,7 +20,7 @@ spec fn Performance.rests_when_silent(self, song: Song, rate: Rate) -> Bool {
 }
 
 // The frames show each of the character's own lines.
-spec fn Performance.sings_own_lines(self, song: Song, style: Style) -> Bool {
+pub spec fn Performance.sings_own_lines(self, song: Song, style: Style) -> Bool {
   @fitted.size == song.lines.size and every at, line in song.lines {
     if line.is_sung_by(@character.name) {
       fits_line(@fitted[at], line, @character, style)
@@ -76,6 +76,37 @@ spec fn Fitted.is_shown(self, frames: [Drawing], character: Character, style: St
   if @span.end > frames.size { return false }
   lips_are_closed = @span.start > 0 and character.lips_meet_in(frames[@span.start - 1], style.table)
   @plan.poses.are_drawn(frames[@span.start..@span.end], @shares, style.hold, lips_are_closed)
+}
+
+// Each syllable's frames show its shapes for just their shares, and no two syllables overlap.
+pub spec fn Performance.shows_syllables(self) -> Bool {
+  are_in_order(@fitted) and every line in @fitted {
+    every syllable in line { syllable.fills(@frames) }
+  }
+}
+
+pub spec fn Fitted.fills(self, frames: [Drawing]) -> Bool {
+  @span.end <= frames.size and @plan.poses.fill(frames[@span.start..@span.end], @shares)
+}
+
+pub spec fn Fitted.can_fill(self, frame_count: Int) -> Bool {
+  @span.end <= frame_count and @plan.poses.can_fill(@span.end - @span.start, @shares)
+}
+
+pub spec fn are_in_order(lines: [List<Fitted>]) -> Bool {
+  every at, line in lines {
+    every i, syllable in line {
+      end_by(line[..i], syllable.span.start)
+        and every earlier in lines[..at] { end_by(earlier, syllable.span.start) }
+    }
+  }
+}
+
+// No opening has moved yet.
+pub spec fn are_as_shared(lines: [List<Fitted>]) -> Bool {
+  every line in lines {
+    every syllable in line { syllable.opening is :as_shared }
+  }
 }
 
 spec fn are_in_cast(line: Line, characters: [Character]) -> Bool {
