@@ -45,14 +45,13 @@ fn move_openings(edit lines: [List<Fitted>]) {
   var last: (Size, Size)? = none
   for at in 0..lines.size {
     invariant last == position_before(shared, at, 0)
-    invariant are_kept(lines, shared)
+    invariant are_kept(lines, shared)  // No shape has been lost.
     invariant are_untouched_from(lines, shared, at, 0)
-    invariant keeps_end(lines, shared, last)
-    invariant follow_rule_up_to(lines, shared, at, 0)
+    invariant keeps_end(lines, shared, last)           // The last vowel has given nothing yet.
+    invariant follow_rule_up_to(lines, shared, at, 0)  // The earlier openings are settled.
 
     for i in 0..lines[at].size {
       invariant last == position_before(shared, at, i)
-      invariant are_kept(lines, shared)
       invariant are_untouched_from(lines, shared, at, i)
       invariant keeps_end(lines, shared, last)
       invariant follow_rule_up_to(lines, shared, at, i)
@@ -93,10 +92,6 @@ fn redraw(edit frames: [Drawing], lines: [List<Fitted>]) {
   claim every frame, drawing in frames { drawing == (old frames)[frame] or covers(lines, frame) }
 
   for at, line in lines {
-    invariant every done in lines[..at] {
-      every syllable in done { syllable.fills(frames) }
-    }
-
     for i, Fitted { plan, span, shares, .. } in line {
       invariant every done in lines[..at] {
         every syllable in done { syllable.fills(frames) }

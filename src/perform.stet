@@ -102,8 +102,6 @@ fn by_character(song: Song, character: Character, style: Style) -> Performance {
       }
     }
 
-    invariant are_in_order(fitted) and are_as_shared(fitted)
-
     if not line.is_sung_by(character.name) { continue }
     if line.start() < busy_until {
       message = "{character.name} is still singing another line when this one starts"
