@@ -56,8 +56,8 @@ The owner has settled the earlier ones. These, about `--anticipate`, were decide
   unless it's a closure.
 - A syllable with a single frame shows its closure, unless the lips were closed on the frame before.
   The frame after isn't looked at, so a one-frame 엄 in 엄마 loses its vowel, and the sheet marks it.
-- Frames aren't shared out again once openings have moved. So a dropped shape stays dropped, and a
-  syllable that shared the closure of a one-frame 마 before it is marked `CHECK` if that one moves.
+- Frames aren't shared out again once openings have moved, so a dropped shape stays dropped. If a
+  one-frame 마 moves and gains its vowel, a syllable that shared its closure is then marked `CHECK`.
 - The mouth table only needs the letters that are sung, but it has to name a closure.
 - A character's name has only letters, digits, - and _, fits in 244 bytes, isn't `all`, and differs
   from the others by more than case. A character with no lines still gets both files.
