@@ -1,0 +1,72 @@
+// The wrong mouths that the owner has reported, run through the real main.
+import server/scenarios { CommandResult, read_file, run_command, write_file }
+import ./main
+
+const mouth_table = """
+  closure M
+  opening ㅁ ㅂ ㅍ = M
+  opening ㄴ ㄷ ㄹ = N
+  opening ㅇ ㅎ = -
+  vowel ㅏ = A
+  vowel ㅓ = EO
+  vowel ㅗ = O
+  vowel ㅣ = I
+  vowel ㅑ = I A
+  vowel ㅟ = U I
+  ending ㅁ ㅂ = M
+  ending ㄴ ㄹ = N
+  ending v = F
+  """
+
+const mina = "character mina\nshapes rest M N F A EO O U I\nrest rest\n"
+
+fn with_tool(scene: fn()) { scenarios.run(main.main, autostart: false, scene) }
+
+fn sing(song: Str, options: Str = "", table: Str = mouth_table, cast: Str = mina) -> CommandResult {
+  write_file("song.txt", song)
+  write_file("mouths.txt", table)
+  write_file("cast.txt", cast)
+  run_command("song.txt --mouths mouths.txt --cast cast.txt {options} --out cues")
+}
+
+// Returns Mina's cues, as in M:2 A:4.
+fn cues() -> Text {
+  rows = (read_file("cues/mina.cues.csv") else panic("it was saved")).lines()
+  shapes = rows[1..].map(row => row.split(',').last() else panic("a row has cells"))
+  shapes.chunks_by(shape => shape).map(run => "{run[0]}:{run.size}").join(" ")
+}
+
+fn summary(text: Str) -> CommandResult { CommandResult { stdout: "{text}\n" } }
+
+test "syllables that share a note get equal frames when each starts halfway through one"
+    with scenarios {
+  with_tool(() => {
+    expect sing("line mina\n0.25 0.45 바보야\n", "--fps 30")
+      == summary("mina: 14 frames, 3 syllables, 1 simplified, 0 to check")
+    expect cues() == "rest:8 M:1 A:1 M:1 O:1 A:2"
+    expect sing("line mina\n0.25 0.35 아이오\n", "--fps 30")
+      == summary("mina: 11 frames, 3 syllables, 0 simplified, 0 to check")
+    expect cues() == "rest:8 A:1 I:1 O:1"
+  })
+}
+
+test "an exact share goes to the nearest frame at any rate, and in English too" with scenarios {
+  with_tool(() => {
+    write_file("words.txt", "aio = 아이오")
+    (times, rate, expected) = each(
+      ("0.0625 0.1875", "24", "rest:2 A:1 I:1 O:1"),
+      ("0 0.25", "30", "A:3 I:2 O:3"),
+      ("0.025 0.075", "60", "rest:2 A:1 I:1 O:1"),
+      ("0 0.25025", "29.97", "A:3 I:2 O:3"),
+
+      // The second syllable starts a third of a microsecond before halfway.
+      ("0 0.249999", "30", "A:2 I:3 O:2"),
+
+      // Written times are only read to six places, so this is the same.
+      ("0 0.2499999", "30", "A:2 I:3 O:2"),
+    )
+    song = "line mina\n{times} {each("아이오", "aio")}"
+    expect sing(song, "--words words.txt --fps {rate}").exit_code == 0
+    expect cues() == expected
+  })
+}
