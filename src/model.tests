@@ -1,6 +1,6 @@
 // A slow, plain version of the program, written from README.md and NOTES.md. It shares no code with
 // the real one, and has to stay that way. A shape or a drawing is one letter, and a dash is none.
-import ./samples { Sample, Singer, Timed, TimedLine }
+import ./samples { Sample, Singer, Timed, TimedLine, ticks }
 
 pub const cast_text = """
   character a
@@ -50,6 +50,7 @@ pub table Speed | text: Str | frames: Int | seconds: Int | shown: Str {
   limited       | "8"       | 8           | 1            | "8"
   on_twos       | "12.5"    | 25          | 2            | "25/2"
   film          | "24"      | 24          | 1            | "24"
+  video         | "30"      | 30          | 1            | "30"
   television    | "29.97"   | 30_000      | 1001         | "30000/1001"
 }
 
@@ -71,10 +72,11 @@ fn Settings.rule_between(self, first: Timed, next: Timed) -> Rule? {
     else rules.first_where(rule => rule.next == next.sound.lyric.opening)
 }
 
-// Counts the frames whose middles come no later than this time.
+// Counts the frames whose middles come no later than this time, which is in ticks.
 fn Settings.frames_until(self, time: Int) -> Int {
   var count = 0
-  while (2 * count + 1) * @speed.seconds * 1_000_000 <= 2 * time * @speed.frames { count += 1 }
+  period = i128(@speed.seconds) * 1_000_000 * ticks
+  while (2 * count + 1) * period <= 2 * i128(time) * @speed.frames { count += 1 }
   count
 }
 
@@ -225,7 +227,8 @@ fn as_seconds(milliseconds: Int) -> Text {
 
 fn heading(line: TimedLine, settings: Settings) -> Text {
   times = [line.start(), line.end()].map(time => as_seconds((time + 500) / 1000)).join("-")
-  frames = range_text(settings.frames_until(line.start()), settings.frames_until(line.end()))
+  first = settings.frames_until(line.start() * ticks)
+  frames = range_text(first, settings.frames_until(line.end() * ticks))
   lyric = line.syllables.filter(timed => not timed.is_inside_word).map(timed => timed.written)
   singers = line.singers.text.replace(" ", " and ")
   "{times} s, frames {frames}, sung by {singers}: {lyric.join(" ")}"
@@ -243,7 +246,7 @@ fn substitutions(mouths: [Mouth], singer: Singer) -> List<Text> {
 pub data Expected { frames: List<u8>, summary: Text, sheet: List<Text> }
 
 pub fn expected(sample: Sample, singer: Singer, settings: Settings, anticipates: Bool) -> Expected {
-  var frames = List.filled(settings.frames_until(sample.length()), resting(singer))
+  var frames = List.filled(settings.frames_until(sample.length() * ticks), resting(singer))
   lines = sample.listed().sorted_by(line => line.start())
   var mouths = lines.map(line => {
     if line.singers.include(singer) { mouths_for(line.syllables, singer, settings) } else { [] }

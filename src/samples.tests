@@ -32,7 +32,10 @@ pub fn Singers.include(self, singer: Singer) -> Bool {
   self is :everyone or @text.contains(singer.name)
 }
 
-// All times are in microseconds.
+// A syllable's times are in ticks, and all others are in microseconds. A note has at most 21
+// syllables, and a microsecond's ticks can be shared equally among any such number.
+pub const ticks = 232_792_560
+
 pub table Length | time: Int {
   quick          | 110_000
   rapid          | 45_000
@@ -97,8 +100,8 @@ pub data Timed {
 
 pub data TimedLine { singers: Singers, text: Text, syllables: List<Timed> }
 
-pub fn TimedLine.start(self) -> Int { @syllables[0].start }
-pub fn TimedLine.end(self) -> Int { @syllables[@syllables.size - 1].end }
+pub fn TimedLine.start(self) -> Int { @syllables[0].start / ticks }
+pub fn TimedLine.end(self) -> Int { @syllables[@syllables.size - 1].end / ticks }
 
 // Each singer's lines are in order.
 pub fn Sample.lines(self) -> List<TimedLine> {
@@ -161,9 +164,12 @@ fn Part.timed(self, earliest: Int, legato: Legato, words: WordList) -> TimedLine
     start = now + gap
     now = start + note.beat.length.time
     text += "{as_seconds(start)} {as_seconds(now)} {lyric}\n"
-    if gap <= legato.time and not syllables.is_empty() { syllables[syllables.size - 1].end = start }
+    if gap <= legato.time and not syllables.is_empty() {
+      syllables[syllables.size - 1].end = start * ticks
+    }
 
-    cuts = List.filled_by(sharing.size + 1, i => start + note.beat.length.time * i / sharing.size)
+    share = note.beat.length.time * ticks / sharing.size
+    cuts = List.filled_by(sharing.size + 1, i => start * ticks + share * i)
     for i, timed in sharing {
       syllables.push(Timed { ..timed, start: cuts[i], end: cuts[i + 1] })
     }
@@ -173,7 +179,7 @@ fn Part.timed(self, earliest: Int, legato: Legato, words: WordList) -> TimedLine
       held_from = now + min(beat.gap?.time else 0, legato.time)
       now = held_from + beat.length.time
       text += "{as_seconds(held_from)} {as_seconds(now)} -\n"
-      syllables[syllables.size - 1].end = now
+      syllables[syllables.size - 1].end = now * ticks
     }
   }
 

@@ -195,6 +195,16 @@ spec fn Note.has(self, syllable: Syllable) -> Bool {
   @start <= syllable.start and syllable.end <= @until
 }
 
+// Whether these are the start and the end of one of the note's `count` syllables.
+spec fn Note.is_share(self, index: Int, count: Int, start: Time, end: Time) -> Bool {
+  start * count == @start * count + (@end - @start) * index
+    and if index + 1 == count {
+      end == @until
+    } else {
+      end * count == @start * count + (@end - @start) * (index + 1)
+    }
+}
+
 // Several syllables on one note share it equally.
 fn share_notes(notes: [Note], spelled: [Spelled]) -> List<Syllable> {
   claim result.size == spelled.size
@@ -204,6 +214,13 @@ fn share_notes(notes: [Note], spelled: [Spelled]) -> List<Syllable> {
       and result[i].origin == syllable.origin
       and syllable.note < notes.size
       and notes[syllable.note].has(result[i])
+  }
+
+  // The shares are exactly equal. Only the last goes on through any holds.
+  claim every i, syllable in spelled {
+    index = spelled[..i].count(other => other.note == syllable.note)
+    count = spelled.count(other => other.note == syllable.note)
+    notes[syllable.note].is_share(index, count, result[i].start, result[i].end)
   }
 
   var counts = List.filled(notes.size, Size(0)), shared = List.filled(notes.size, Size(0))
@@ -230,6 +247,7 @@ fn share_notes(notes: [Note], spelled: [Spelled]) -> List<Syllable> {
 fn Note.share(self, index: Size, count: Size) -> (Time, Time) {
   require index < count
   claim @start <= result.0 and result.1 <= @until
+  claim @is_share(index, count, result.0, result.1)
 
   start = @start + (@end - @start) * index / count
   (start, if index + 1 == count { @until } else { @start + (@end - @start) * (index + 1) / count })

@@ -1,4 +1,4 @@
-import ./samples { Gap, Legato, Sample, Singer }
+import ./samples { Gap, Legato, Sample, Singer, ticks }
 
 const list = "baby = 베이 비\nlove = 러v\nforever = f오 레 v어\ni'm = 아임\n2 = 투\n러 = 카"
 
@@ -92,7 +92,7 @@ test "a generated song is read with its singers, syllables and times" (sample: S
   for i, line in song.lines {
     expect Singer.all.map(singer => line.is_sung_by(singer.name))
       == Singer.all.map(singer => expected[i].singers.include(singer))
-    expect line.syllables.map(sung => "{sung.written} {sung.start} {sung.end}")
+    expect line.syllables.map(sung => "{sung.written} {sung.start * ticks} {sung.end * ticks}")
       == expected[i].syllables.map(timed => "{timed.written} {timed.start} {timed.end}")
     for at, timed in expected[i].syllables {
       Syllable { letters, origin, .. } = line.syllables[at]

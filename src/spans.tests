@@ -25,3 +25,36 @@ test "a neighbor with one frame to spare lends it only once" {
 test "nothing is borrowed from a pause, or from a syllable that needs its frames" {
   expect placed("0 4 아\n5 6 마\n6 8 마", [1, 2, 2]) == "0-4 5-6 6-8"
 }
+
+type Crowd = Int where 2 <= it <= 40
+type Early = Int where 0 <= it <= 3_600_000_000
+type Nudge = Int where -1 <= it <= 1
+
+fn as_seconds(time: Int) -> Text { "{time / 1_000_000}.{(time % 1_000_000).zero_pad(6)}" }
+
+// The note is as long as it takes for one syllable to start within a microsecond of the middle of a
+// frame, where the least error changes the answer.
+test "each exactly equal share of a note starts and ends on the nearest frames" (
+  rate: Rate,
+  start: Early,
+  count: Crowd,
+  chosen: u8,
+  frames_later: u8,
+  nudge: Nudge,
+) {
+  (frames, microseconds) = (i128(rate.frames), i128(rate.seconds) * 1_000_000)
+  half_frames = 2 * (start * frames / microseconds + 1 + frames_later) + 1
+  index = 1 + chosen % (count - 1)
+  to_middle = half_frames * microseconds - 2 * frames * start
+  length = Int(to_middle * count / (2 * frames * index)) + nudge
+
+  note = "{as_seconds(start)} {as_seconds(start + length)} {"아".repeat(count)}"
+  for i, syllable in song.read("line a\n{note}").lines[0].syllables {
+    Span { start: first, end } = nearest(syllable, rate)
+    for (shares, frame) in [(i, first), (i + 1, end)] {
+      // A frame lasts `microseconds * count` of these units.
+      error = frame * microseconds * count - (start * count + length * shares) * frames
+      expect -microseconds * count < 2 * error <= microseconds * count
+    }
+  }
+}
