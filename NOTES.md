@@ -27,12 +27,15 @@ The owner has settled the earlier ones. These, about `--anticipate`, were decide
    without `--anticipate`.
 10. Without `--anticipate`, every song gives the same files as before there was that option, apart
     from apostrophes at a split.
+11. Before any borrowing or moving, each syllable starts and ends on the frames nearest to its exact
+    times.
 
 ## Other rules
 - Times go up to 24 hours and frame rates from 1 to 1,000, so that the arithmetic is exact.
 - Any of Unicode's line breaks ends a line of a file, including a CR by itself.
-- A time or a rate is read to six places, and any more are ignored. A time that's halfway between
-  two frames goes to the later one, and the song's length is rounded in the same way.
+- A time or a rate is read to six places, and any more are ignored. A note's shares aren't cut to
+  six places. A time that's halfway between two frames goes to the later one, and the song's length
+  is rounded in the same way.
 - 23.976, 23.98, 29.97, 47.952, 47.95, 59.94 and 119.88 mean television's exact rates, in 1,001ths,
   with or without trailing zeros.
 - Text is read with its letters joined (Unicode's NFC), so a name that was saved as separate letters

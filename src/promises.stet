@@ -50,10 +50,10 @@ spec fn fits_line(fitted: [Fitted], line: Line, character: Character, style: Sty
 // A syllable comes after the one before it. If they touch, either lends a frame that the other
 // needs.
 spec fn Fitted.follows(self, before: Fitted, rate: Rate) -> Bool {
-  joint = rate.frame_at(@plan.written.start)
+  joint = rate.frame_nearest(@plan.written.start)
   need_before = before.plan.poses.frames_needed()
   before.span.end <= @span.start
-    and (rate.frame_at(before.plan.written.end) != joint
+    and (rate.frame_nearest(before.plan.written.end) != joint
       or spans.have_lent(before.span, need_before, @span, @plan.poses.frames_needed(), joint))
 }
 

@@ -3,7 +3,7 @@ import ./hangul { Block }
 import ./letters { Letters }
 import ./lyrics { Spelled, Token }
 import ./source { Problem, Section, Statement }
-import ./timing { Time }
+import ./timing { Instant, Time }
 import ./words { Words }
 
 // `line all` is sung by the whole cast.
@@ -21,17 +21,19 @@ pub data Syllable {
   written: Written,
   letters: Letters,
   origin: Origin,
-  start: Time,
-  end: Time,
+  start: Instant,
+  end: Instant,
   line_number: Size,
-} where start <= end
+} where start.is_at_or_before(end)
 
-// The syllables are in order, and don't overlap.
+// The syllables are in order, and don't overlap. The line starts and ends on a whole microsecond.
 pub data Line { singers: List<Text>, syllables: List<Syllable>, line_number: Size }
   where syllables.size > 0,
-    every i in 1..syllables.size { syllables[i - 1].end <= syllables[i].start },
+    every i in 1..syllables.size { syllables[i - 1].end.is_at_or_before(syllables[i].start) },
+    syllables[0].start.denominator == 1,
+    syllables[syllables.size - 1].end.denominator == 1,
     every syllable in syllables {
-      syllables[0].start <= syllable.start and syllable.end <= syllables[syllables.size - 1].end
+      syllable.lies_within(syllables[0].start.whole, syllables[syllables.size - 1].end.whole)
     }
 
 // The lines are in order of their starts, and end by `length`. They may overlap, as a harmony does.
@@ -56,18 +58,22 @@ pub Written is Shown {
 
 pub fn Syllable.runs_into(self, next: Syllable) -> Bool { @end == next.start }
 
-pub fn Line.start(self) -> Time {
-  claim every syllable in @syllables { result <= syllable.start }
-  claim any syllable in @syllables { result == syllable.start }
+fn Syllable.lies_within(self, from: Time, to: Time) -> Bool {
+  Instant.of(from).is_at_or_before(@start) and @end.is_at_or_before(Instant.of(to))
+}
 
-  @syllables[0].start
+pub fn Line.start(self) -> Time {
+  claim every syllable in @syllables { Instant.of(result).is_at_or_before(syllable.start) }
+  claim any syllable in @syllables { Instant.of(result) == syllable.start }
+
+  @syllables[0].start.whole
 }
 
 pub fn Line.end(self) -> Time {
-  claim every syllable in @syllables { syllable.end <= result }
-  claim any syllable in @syllables { syllable.end == result }
+  claim every syllable in @syllables { syllable.end.is_at_or_before(Instant.of(result)) }
+  claim any syllable in @syllables { syllable.end == Instant.of(result) }
 
-  @syllables[@syllables.size - 1].end
+  @syllables[@syllables.size - 1].end.whole
 }
 
 pub fn Line.is_sung_by(self, name: Str) -> Bool {
@@ -191,18 +197,13 @@ fn Draft.line(self, words: Words) -> Line {
   Line { singers: copy @heading.words[1..], syllables, line_number: @heading.line_number }
 }
 
-spec fn Note.has(self, syllable: Syllable) -> Bool {
-  @start <= syllable.start and syllable.end <= @until
-}
+spec fn Note.has(self, syllable: Syllable) -> Bool { syllable.lies_within(@start, @until) }
 
 // Whether these are the start and the end of one of the note's `count` syllables.
-spec fn Note.is_share(self, index: Int, count: Int, start: Time, end: Time) -> Bool {
-  start * count == @start * count + (@end - @start) * index
-    and if index + 1 == count {
-      end == @until
-    } else {
-      end * count == @start * count + (@end - @start) * (index + 1)
-    }
+spec fn Note.is_share(self, index: Int, count: Int, start: Instant, end: Instant) -> Bool {
+  if not start.is_at(@start * count + (@end - @start) * index, count) { return false }
+  if index + 1 == count { return end == Instant.of(@until) }
+  end.is_at(@start * count + (@end - @start) * (index + 1), count)
 }
 
 // Several syllables on one note share it equally.
@@ -224,9 +225,20 @@ fn share_notes(notes: [Note], spelled: [Spelled]) -> List<Syllable> {
   }
 
   var counts = List.filled(notes.size, Size(0)), shared = List.filled(notes.size, Size(0))
-  for syllable in spelled { counts[syllable.note] += 1 }
+  for i, syllable in spelled {
+    invariant every note in 0..notes.size {
+      counts[note] == spelled[..i].count(other => other.note == note)
+    }
+
+    counts[syllable.note] += 1
+  }
+
   var syllables = List<Syllable>()
-  for Spelled { written, letters, origin, note } in spelled {
+  for i, Spelled { written, letters, origin, note } in spelled {
+    invariant every at in 0..notes.size {
+      shared[at] == spelled[..i].count(other => other.note == at)
+    }
+
     (start, end) = notes[note].share(shared[note], counts[note])
     syllables.push(Syllable {
       written,
@@ -244,11 +256,13 @@ fn share_notes(notes: [Note], spelled: [Spelled]) -> List<Syllable> {
 }
 
 // Returns when one of the note's `count` syllables starts and ends.
-fn Note.share(self, index: Size, count: Size) -> (Time, Time) {
+fn Note.share(self, index: Size, count: Size) -> (Instant, Instant) {
   require index < count
-  claim @start <= result.0 and result.1 <= @until
+  claim Instant.of(@start).is_at_or_before(result.0)
+  claim result.1.is_at_or_before(Instant.of(@until))
   claim @is_share(index, count, result.0, result.1)
 
-  start = @start + (@end - @start) * index / count
-  (start, if index + 1 == count { @until } else { @start + (@end - @start) * (index + 1) / count })
+  start = Instant.between(@start, @end, index, count)
+  if index + 1 == count { return (start, Instant.of(@until)) }
+  (start, Instant.between(@start, @end, index + 1, count))
 }

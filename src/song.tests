@@ -7,7 +7,7 @@ fn outline(text: Str) -> Text {
   read(text, words.read(list)).lines
     .map(
       line => line.syllables
-        .map(s => "{s.letters.joined()}{s.start / 1000}-{s.end / 1000}")
+        .map(s => "{s.letters.joined()}{s.start.whole / 1000}-{s.end.whole / 1000}")
         .join(" ")
     )
     .join(" / ")
@@ -85,6 +85,11 @@ test "a short gap is sung through, but only within a line" {
   expect outline("legato 0\n{notes}") == "가0-900 나1000-1899 다2000-2950 / 라3000-4000"
 }
 
+fn in_ticks(instant: Instant) -> Int {
+  expect ticks % instant.denominator == 0
+  instant.whole * ticks + instant.numerator * ticks / instant.denominator
+}
+
 test "a generated song is read with its singers, syllables and times" (sample: Sample) {
   song = read(sample.text(), words.read(sample.words_text()))
   expected = sample.listed().sorted_by(line => line.start())
@@ -92,7 +97,7 @@ test "a generated song is read with its singers, syllables and times" (sample: S
   for i, line in song.lines {
     expect Singer.all.map(singer => line.is_sung_by(singer.name))
       == Singer.all.map(singer => expected[i].singers.include(singer))
-    expect line.syllables.map(sung => "{sung.written} {sung.start * ticks} {sung.end * ticks}")
+    expect line.syllables.map(sung => "{sung.written} {in_ticks(sung.start)} {in_ticks(sung.end)}")
       == expected[i].syllables.map(timed => "{timed.written} {timed.start} {timed.end}")
     for at, timed in expected[i].syllables {
       Syllable { letters, origin, .. } = line.syllables[at]

@@ -1,6 +1,6 @@
 // Gives each syllable of a line its frames.
 import ./song { Line, Syllable }
-import ./timing { Frame, Rate }
+import ./timing { Frame, Instant, Rate }
 
 // The frames from `start` up to, but not including, `end`.
 pub data Span { start: Frame, end: Frame } where start <= end
@@ -9,15 +9,18 @@ pub fn Span.size(self) -> Frame { @end - @start }
 
 // Returns the frames that are nearest to a syllable's own times.
 pub fn nearest(syllable: Syllable, rate: Rate) -> Span {
-  claim result.start == rate.frame_at(syllable.start) and result.end == rate.frame_at(syllable.end)
+  claim never panics
+  claim result.start == rate.frame_nearest(syllable.start)
+    and result.end == rate.frame_nearest(syllable.end)
 
-  Span { start: rate.frame_at(syllable.start), end: rate.frame_at(syllable.end) }
+  proof timing.instants_keep_their_order(rate, syllable.start, syllable.end)
+  Span { start: rate.frame_nearest(syllable.start), end: rate.frame_nearest(syllable.end) }
 }
 
 // Whether one of a line's syllables is being sung at this frame.
 pub spec fn is_sung_at(frame: Int, line: Line, rate: Rate) -> Bool {
   any syllable in line.syllables {
-    rate.frame_at(syllable.start) <= frame < rate.frame_at(syllable.end)
+    rate.frame_nearest(syllable.start) <= frame < rate.frame_nearest(syllable.end)
   }
 }
 
@@ -57,8 +60,8 @@ pub fn place(line: Line, needs: [Size], rate: Rate) -> List<Span> {
 
   // No syllable starts or ends more than a frame from its own time, however much is borrowed.
   claim every i, syllable in line.syllables {
-    (result[i].start - rate.frame_at(syllable.start)).abs() <= 1
-      and (result[i].end - rate.frame_at(syllable.end)).abs() <= 1
+    (result[i].start - rate.frame_nearest(syllable.start)).abs() <= 1
+      and (result[i].end - rate.frame_nearest(syllable.end)).abs() <= 1
   }
 
   claim every i, syllable in line.syllables {
@@ -66,8 +69,8 @@ pub fn place(line: Line, needs: [Size], rate: Rate) -> List<Span> {
   }
 
   claim every i in 1..result.size {
-    joint = rate.frame_at(line.syllables[i].start)
-    rate.frame_at(line.syllables[i - 1].end) != joint
+    joint = rate.frame_nearest(line.syllables[i].start)
+    rate.frame_nearest(line.syllables[i - 1].end) != joint
       or have_lent(result[i - 1], needs[i - 1], result[i], needs[i], joint)
   }
 
@@ -84,12 +87,12 @@ pub fn place(line: Line, needs: [Size], rate: Rate) -> List<Span> {
   prove every i, syllable in line.syllables {
     rate.frame_at(line.start()) <= own[i].start and own[i].end <= rate.frame_at(line.end())
   } by {
-    timing.frames_keep_their_order(rate, line.start(), syllable.start)
-    timing.frames_keep_their_order(rate, syllable.end, line.end())
+    timing.instants_keep_their_order(rate, Instant.of(line.start()), syllable.start)
+    timing.instants_keep_their_order(rate, syllable.end, Instant.of(line.end()))
   }
 
   prove every i in 1..own.size { own[i - 1].end <= own[i].start } by {
-    timing.frames_keep_their_order(rate, line.syllables[i - 1].end, line.syllables[i].start)
+    timing.instants_keep_their_order(rate, line.syllables[i - 1].end, line.syllables[i].start)
   }
 
   prove every frame: Frame { covers(own, frame) == is_sung_at(frame, line, rate) }

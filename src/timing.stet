@@ -1,7 +1,7 @@
 // Times in a song, and the frames that they fall on.
 //
-// Times and rates are whole numbers, and a frame is always worked out from the start of the song,
-// never from the note before. So there's no error to build up.
+// Times and rates are exact, and a frame is always worked out from the start of the song, never
+// from the note before. So there's no error to build up.
 
 pub const second = 1_000_000
 const max_seconds = 24 * 60 * 60
@@ -9,6 +9,45 @@ const max_frames_per_second = 1000
 
 // Microseconds since the start of the song.
 pub type Time = Int where 0 <= it <= max_seconds * second
+
+// A time that may lie between two microseconds, as a third of a note does. The fraction of a
+// microsecond is in its lowest terms, so `==` tells whether two are the same time.
+pub data Instant { whole: Time, numerator: Size, denominator: Size }
+  where numerator < denominator, numerator.gcd(denominator) == 1
+
+pub fn Instant.of(time: Time) -> Instant { Instant { whole: time, numerator: 0, denominator: 1 } }
+
+// Returns the instant that's `part / parts` of the way from one time to another.
+pub fn Instant.between(from: Time, to: Time, part: Size, parts: Size) -> Instant {
+  require from <= to, part <= parts, parts > 0
+  claim result.is_at(from * parts + (to - from) * part, parts)
+
+  elapsed = i128(to - from) * part
+  left_over = Size(elapsed % parts)
+  common = left_over.gcd(parts)
+  Instant {
+    whole: Time(from + elapsed / parts),
+    numerator: left_over / common,
+    denominator: parts / common,
+  }
+}
+
+// Whether this is exactly `microseconds / divisor` microseconds into the song.
+pub spec fn Instant.is_at(self, microseconds: Int, divisor: Int) -> Bool {
+  opaque
+
+  @scaled() * divisor == microseconds * @denominator
+}
+
+// The time in microseconds, multiplied by the denominator.
+spec fn Instant.scaled(self) -> Int { @whole * @denominator + @numerator }
+
+pub fn Instant.is_at_or_before(self, other: Instant) -> Bool {
+  claim result == (@scaled() * other.denominator <= other.scaled() * @denominator)
+
+  if @whole != other.whole { return @whole < other.whole }
+  i128(@numerator) * other.denominator <= i128(other.numerator) * @denominator
+}
 
 // Frame 0 starts with the song.
 pub type Frame = Int where 0 <= it <= max_seconds * max_frames_per_second
@@ -92,15 +131,28 @@ pub Rate is FromText {
   fn read(text: Str) -> Rate? { read_rate(text) }
 }
 
-// Returns the frame whose start is nearest to `time`. A tie goes to the later one.
+// Returns the frame whose start is nearest to `instant`. A tie goes to the later one.
+pub fn Rate.frame_nearest(self, instant: Instant) -> Frame {
+  claim is_nearest(result, instant, self)
+
+  time = i128(instant.whole) * instant.denominator + instant.numerator
+  period = i128(@seconds) * second * instant.denominator
+  Frame((2 * time * @frames + period) / (2 * period))
+}
+
 pub fn Rate.frame_at(self, time: Time) -> Frame {
-  // It's never more than half a frame out, however late in the song.
-  claim 2 * (result * @seconds * second - time * @frames).abs() <= @seconds * second
+  claim is_nearest(result, Instant.of(time), self)
 
-  // Nor is it ever as much as half a frame early.
-  claim 2 * (time * @frames - result * @seconds * second) < @seconds * second
+  @frame_nearest(Instant.of(time))
+}
 
-  Frame((2 * i128(time) * @frames + @seconds * second) / (2 * @seconds * second))
+// Whether the frame starts no more than half a frame after the instant, and less than half a frame
+// before it.
+pub spec fn is_nearest(frame: Int, instant: Instant, rate: Rate) -> Bool {
+  opaque
+
+  period = rate.seconds * second * instant.denominator
+  (2 * frame - 1) * period <= 2 * instant.scaled() * rate.frames < (2 * frame + 1) * period
 }
 
 // Returns when a frame starts, in microseconds.
@@ -118,4 +170,18 @@ pub spec fn is_start_of(frame: Int, microseconds: Int, rate: Rate) -> Bool {
 pub proof fn frames_keep_their_order(rate: Rate, earlier: Time, later: Time) {
   require earlier <= later
   claim rate.frame_at(earlier) <= rate.frame_at(later)
+
+  instants_keep_their_order(rate, Instant.of(earlier), Instant.of(later))
+}
+
+pub proof fn instants_keep_their_order(rate: Rate, earlier: Instant, later: Instant) {
+  require earlier.is_at_or_before(later)
+  claim rate.frame_nearest(earlier) <= rate.frame_nearest(later)
+
+  (first, last) = (rate.frame_nearest(earlier), rate.frame_nearest(later))
+  (d, e, period) = (earlier.denominator, later.denominator, rate.seconds * second)
+  prove earlier.scaled() * e <= later.scaled() * d
+  prove (2 * first - 1) * period * d * e <= 2 * earlier.scaled() * rate.frames * e
+  prove 2 * earlier.scaled() * rate.frames * e <= 2 * later.scaled() * rate.frames * d
+  prove 2 * later.scaled() * rate.frames * d < (2 * last + 1) * period * e * d
 }

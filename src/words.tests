@@ -64,7 +64,7 @@ test "a spelling isn't looked up again" {
 
 test "each syllable of a Korean word keeps its own time" {
   line = song.read("line a\n0 1 맛\n1 5 없어", read("맛없어 = 마덥 써")).lines[0]
-  expect line.syllables.map(syllable => syllable.end / 1_000_000) == [1, 3, 5]
+  expect line.syllables.map(syllable => syllable.end.whole / 1_000_000) == [1, 3, 5]
 }
 
 test "a word that's given twice is reported with its second line" {
