@@ -70,3 +70,29 @@ test "an exact share goes to the nearest frame at any rate, and in English too" 
     expect cues() == expected
   })
 }
+
+fn refusal(exit_code: Int, message: Str) -> CommandResult {
+  CommandResult { exit_code, stderr: "mouthcues: {message}\n" }
+}
+
+test "a lip letter whose shape isn't a closure is a mistake, whether or not it's sung"
+    with scenarios {
+  with_tool(() => {
+    typo = mouth_table.replace("ㅍ = M", "ㅍ = m")
+    expect sing("line mina\n0 1 {each("파", "아")}\n", table: typo)
+      == refusal(1, "mouths.txt:2: the lips meet in the opening ㅁ, but no `closure` names `m`")
+    expect read_file("cues/mina.cues.csv") is none
+  })
+}
+
+test "a lip letter may have a dash, or a closure that's named further down" with scenarios {
+  with_tool(() => {
+    table = mouth_table
+      .replace("ㅂ ㅍ = M", "ㅂ = M\nopening ㅍ = P")
+      .replace("ending ㅁ ㅂ = M", "ending ㅁ ㅂ = -")
+    cast = mina.replace(" M ", " M P ")
+    expect sing("line mina\n0 1 밤\n1 2 파\n", table: "{table}\nclosure P\n", cast: cast)
+      == summary("mina: 48 frames, 2 syllables, 0 simplified, 0 to check")
+    expect cues() == "M:2 A:22 P:2 A:22"
+  })
+}
