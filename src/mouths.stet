@@ -55,7 +55,23 @@ pub fn Table.substitutes_for(self, shape: Str) -> List<Text> {
   @substitutes.get(shape) else []
 }
 
+// Whether the shape is a closure, if there is one and the lips meet in this consonant.
+spec fn Table.closes_lips(self, consonant: Letter?, shown: Text?) -> Bool {
+  (some(:hangul('ㅁ' | 'ㅂ' | 'ㅃ' | 'ㅍ')), some(shape)) = (consonant, shown) else return true
+  @closures.has(shape)
+}
+
 pub fn read(text: Str) -> Table {
+  // Whatever is sung, a shape in which the lips meet is never taken for one that can be left out.
+  claim if succeeds {
+    every sung: Letters {
+      if result.listed_shapes(sung) is some(shapes) {
+        result.closes_lips(sung.opening, shapes.opening)
+          and result.closes_lips(sung.ending, shapes.ending)
+      }
+    }
+  }
+
   var mouths = Table {}, closure_lines = List<Statement>()
   for statement in source.statements(text, names_shapes: true) {
     keyword = statement.words[0]

@@ -57,3 +57,23 @@ test "each mistake is reported with its line" {
   expect problem_in("substitute A E = I") == "1: expected `substitute SHAPE = SHAPE...`"
   expect problem_in("substitute A = E\nsubstitute A = I") == "2: `A` already has substitutes"
 }
+
+test "only the four lip letters need a closure, as openings and as endings" {
+  (place, korean) = each((Place.opening, hangul.openings), (Place.ending, hangul.endings))
+  letter = each(korean.map(letter => "{letter}") + ["m", "b", "p"])
+  shape = each("M", "P", "m", "N", "-")
+  others = "opening x = M\nending x = P\nending y = N"
+  problem = problem_in("closure M\n{place.name} {letter} = {shape}\n{others}\nclosure P")
+  is_mistake = letter is "ㅁ" | "ㅂ" | "ㅃ" | "ㅍ" and shape is "m" | "N"
+  message = "2: the lips meet in the {place.name} {letter}, but no `closure` names `{shape}`"
+  expect problem == if is_mistake { message } else { "none" }
+}
+
+test "a lip letter without a closure is reported after the table's other mistakes, in its order" {
+  typos = "ending ㄴ ㅍ ㅂ = p\nopening ㅁ = m\nopening ㅂ = M\n"
+  expect problem_in(typos) == "0: say which shape closes the lips, as in `closure M`"
+  expect problem_in("{typos}closure M P") == "4: no opening or ending has the shape `P`"
+  expect problem_in("{typos}closure M\nvowel ㅏ = -") == "5: a vowel needs a shape"
+  expect problem_in("{typos}closure M")
+    == "1: the lips meet in the ending ㅍ, but no `closure` names `p`"
+}
