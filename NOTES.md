@@ -62,6 +62,8 @@ The owner has settled the earlier ones. These, about `--anticipate`, were decide
 - Frames aren't shared out again once openings have moved, so a dropped shape stays dropped. If a
   one-frame 마 moves and gains its vowel, a syllable that shared its closure is then marked `CHECK`.
 - The mouth table only needs the letters that are sung, but it has to name a closure.
+- A lip letter whose shape isn't a closure is reported once the rest of the table has been read
+  without a mistake. The message names the first such letter in the file.
 - A character's name has only letters, digits, - and _, fits in 244 bytes, isn't `all`, and differs
   from the others by more than case. A character with no lines still gets both files.
 - Only the first mistake is reported, except that all the unlisted English words are named together,

@@ -4,7 +4,7 @@ import ./letters { Letter, Letters }
 import ./source { Problem, Statement }
 
 // A vowel always has a main shape. A consonant may have none, and never has a glide.
-data Entry { glide: Text?, main: Text? }
+data Entry { glide: Text?, main: Text?, line_number: Size }
 
 pub type Table {
   entries: Map<(Place, Letter), Entry> = Map(),
@@ -95,7 +95,20 @@ pub fn read(text: Str) -> Table {
     }
   }
 
+  mouths.check_lips()
   mouths
+}
+
+// The lips always meet in these four letters, so any other shape for one is a slip.
+fn Table.check_lips(self) {
+  for (place, letter), entry in @entries {
+    if letter is :hangul('ㅁ' | 'ㅂ' | 'ㅃ' | 'ㅍ')
+        and entry.main is some(shape)
+        and not @is_closure(shape) {
+      message = "the lips meet in the {place.name} {letter}, but no `closure` names `{shape}`"
+      fail Problem { line_number: entry.line_number, message }
+    }
+  }
 }
 
 fn Table.add_letters(edit self, statement: Statement, place: Place) {
@@ -118,15 +131,16 @@ fn read_letter(statement: Statement, word: Str, place: Place) -> Letter {
 }
 
 fn read_entry(statement: Statement, place: Place, shapes: [Text]) -> Entry {
+  line_number = statement.line_number
   if place is not :vowel {
     [shape] = shapes else fail statement.problem("{place.noun} takes one shape, or a dash")
-    return Entry { glide: none, main: if shape == "-" { none } else { shape } }
+    return Entry { glide: none, main: if shape == "-" { none } else { shape }, line_number }
   }
 
   if shapes.has("-") { fail statement.problem("a vowel needs a shape") }
   match shapes {
-    [main] => Entry { glide: none, main }
-    [glide, main] => Entry { glide, main }
+    [main] => Entry { glide: none, main, line_number }
+    [glide, main] => Entry { glide, main, line_number }
     else => fail statement.problem("a vowel takes one shape, or a glide and a shape")
   }
 }
