@@ -96,3 +96,26 @@ test "a lip letter may have a dash, or a closure that's named further down" with
     expect cues() == "M:2 A:22 P:2 A:22"
   })
 }
+
+test "an option that's given twice is refused by name, and nothing is saved" with scenarios {
+  with_tool(() => {
+    write_file("words.txt", "밤 = 봄\n")
+    write_file("more.txt", "love = 러v\n")
+    write_file("rules.txt", "")
+    (name, options) = each(
+      ("--words", "--words words.txt --words more.txt"),
+      ("--words", "--words=words.txt --words words.txt"),
+      ("--rules", "--rules rules.txt --rules rules.txt"),
+      ("--mouths", "--mouths mouths.txt"),
+      ("--cast", "--cast cast.txt"),
+      ("--out", "--out cues"),
+      ("--out", "-o other"),
+      ("--fps", "--fps 24 --hold 2 --fps 24"),
+      ("--hold", "--hold 2 --hold=3"),
+    )
+    outcome = sing("line mina\n0 1 밤\n", options)
+    expect outcome.exit_code == 2 and outcome.stdout == ""
+    expect outcome.stderr.contains("{name} was given twice")
+    expect read_file("cues/mina.cues.csv") is none and read_file("other/mina.cues.csv") is none
+  })
+}
