@@ -47,7 +47,7 @@ claim never uses files except [files.read, save]
 claim never uses save except [run]
 
 fn main() -> u8 {
-  options = cli.read<Options>("mouthcues") catch e { return cli.report(e) }
+  options = cli.read<Options>("mouthcues", reject_repeats: true) catch e { return cli.report(e) }
   run(options) catch failure {
     message = system.unquoted_line(failure.message)
     return io.report(failure.fault.exit_code, "mouthcues: {message}")
