@@ -119,3 +119,12 @@ test "an option that's given twice is refused by name, and nothing is saved" wit
     expect read_file("cues/mina.cues.csv") is none and read_file("other/mina.cues.csv") is none
   })
 }
+
+test "a backward apostrophe belongs to its word, but a quotation mark doesn't" with scenarios {
+  with_tool(() => {
+    write_file("words.txt", "we'll = 위 일\nlove = 러v\n{each("well = 아 오\n", "")}")
+    expect sing("line mina\n0 0.5 we-\n0.5 1 ‘ll\n1 2 ‘love’\n", "--words words.txt")
+      == summary("mina: 48 frames, 3 syllables, 0 simplified, 0 to check")
+    expect cues() == "U:2 I:20 N:4 EO:20 F:2"
+  })
+}
