@@ -193,3 +193,42 @@ test "each mistake is reported with its line" {
   expect problem_in("length 1\nlength 2") == "2: `length` is given twice"
   expect problem_in("legato") == "1: expected `legato TIME`"
 }
+
+table Mark | text: Str {
+  straight | "'"
+  closing  | "’"
+  backward | "‘"
+}
+
+// A lyric is made of these. The word list has each way to join two of its letters.
+type Scrap = letter | mark(Mark) | split | space | block
+
+// What's sung, or else the mistake with its apostrophes straightened.
+fn outcome_of(lyric: [Scrap], listed: Mark) -> Text {
+  var text = "line a\n0 1 ", note = 0
+  for scrap in lyric {
+    if scrap is :split { note += 1 }
+    text.add(match scrap {
+      :letter => "a"
+      :mark(mark) => mark.text
+      :split => "-\n{note} {note + 1} "
+      :space => " "
+      :block => "오"
+    })
+  }
+
+  entries = "a = 아\naa = 마 마\na'a = 바 바\na''a = 파 파".replace("'", listed.text)
+  song = read(text, words.read(entries)) catch problem {
+    return "{problem.line_number else 0}: {problem.message.replace("’", "'").replace("‘", "'")}"
+  }
+
+  song.lines[0].syllables.map(sung => "{sung.letters.joined()}{sung.end.whole}").join(" ")
+}
+
+test "it never matters how an apostrophe is curled, in a song or in the list" (
+  lyric: List<Scrap>,
+  listed: Mark,
+) {
+  straight = lyric.map(scrap => if scrap is :mark(_) { Scrap.mark(:straight) } else { scrap })
+  expect outcome_of(lyric, listed) == outcome_of(straight, :straight)
+}
