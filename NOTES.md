@@ -46,7 +46,8 @@ The owner has settled the earlier ones. These, about `--anticipate`, were decide
 - Only the keyboard's `-` splits a word, and only an English one. Punctuation may come before the
   rest of the word on the next note, but a Korean syllable may not.
 - Apostrophes that touch the letters at a split all belong to the word, so `I'-` and then `'m` is
-  `I''m`. Like `dancin-`, `dancin'-` is a mistake if no English follows it.
+  `I''m`, and `ba-` and then `‘by’` is `ba'by`. Like `dancin-`, `dancin'-` is a mistake if no English
+  follows it.
 - A Korean word matches across a hold, but not across an English word.
 - A run of Latin letters, such as `th`, is one consonant. The rules file can't name one.
 - Each pair of syllables gets at most one rule, which is chosen by the letters as they're written,

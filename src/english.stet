@@ -2,7 +2,7 @@
 import unicode
 
 fn is_letter_or_digit(character: Char) -> Bool { character is 'a'..='z' | 'A'..='Z' | '0'..='9' }
-fn is_apostrophe(character: Char) -> Bool { character is '\'' | '’' }
+fn is_apostrophe(character: Char) -> Bool { character is '\'' | '’' | '‘' }
 
 // Returns the word that the text starts with, if it starts with one.
 pub fn leading_word(text: Str) -> Str? {
@@ -25,7 +25,7 @@ pub fn apostrophes_before_split(lyric: Str) -> Str? {
 }
 
 // Two words are the same if they have the same key.
-pub fn key(word: Str) -> Text { word.lower_ascii().replace("’", "'") }
+pub fn key(word: Str) -> Text { word.lower_ascii().replace("’", "'").replace("‘", "'") }
 
 expect leading_word("Rock'n’roll, baby") == "Rock'n’roll"
 expect leading_word("24k''s") == "24k''s"

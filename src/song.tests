@@ -115,7 +115,7 @@ test "an English word's syllables share its note equally with the others" {
 }
 
 test "anything but a letter, a digit or an apostrophe between them ends an English word" {
-  between = each(" ", "-", ",", "_", "\u{3000}", "\u{200b}", "' '", "‘")
+  between = each(" ", "-", ",", "_", "\u{3000}", "\u{200b}", "' '", "‘ ", "“")
   expect outline("line a\n0 3 'I’m{between}2'") == "아0-1000 임1000-2000 투2000-3000"
 }
 
@@ -148,7 +148,8 @@ test "apostrophes that touch the letters at a split belong to the word" {
     ("오'rock- / 'n'- / roll'오", "rock'n'roll"),
     ("we- / ' d", "wed"),
     ("we- / '(d)", "wed"),
-    ("we- / ‘d", "wed"),
+    ("we- / ‘d", "we‘d"),
+    ("we- / “d", "wed"),
   )
   var text = "line a\n"
   for at, lyric in lyrics.split_text(" / ").list() { text += "{at} {at + 1} {lyric}\n" }
