@@ -108,3 +108,51 @@ test "a missing letter or drawing is reported at its own note, as it's sung" {
   expect problem_in("line b\n0 1 맘\n1 2 에", table)
     == "3: b has nothing to show for `E`, which 메 needs"
 }
+
+// With so few times to choose from, lines often fill, touch or straddle each other's gaps.
+type Beats = Int where 0 <= it <= 4
+data Step { gap: Beats, is_long: Bool, is_hold: Bool }
+type Steps = List<Step> where 1 <= it.size <= 3
+type Verses = List<Steps> where 2 <= it.size <= 5
+
+// Returns each note's start and end.
+fn times_of(steps: Steps) -> List<(Int, Int)> {
+  var times = List<(Int, Int)>()
+  for step in steps {
+    start = (times.last()?.1 else 0) + step.gap
+    times.push((start, start + if step.is_long { 2 } else { 1 }))
+  }
+
+  times
+}
+
+test "a gap is a pause just when it's longer than the legato, or has a whole line inside it" (
+  verses: Verses,
+  legato: Beats,
+) {
+  lines = verses.map(steps => times_of(steps))
+  length = lines.map(notes => notes[notes.size - 1].1).max() else panic("there are lines")
+  var lyrics = "legato {legato}\n", characters = "", expected = List<Text>(), mistake: Int? = none
+  for singer, notes in lines {
+    lyrics += "line s{singer}\n"
+    characters += "character s{singer}\nshapes . A\nrest .\n"
+    var frames = ""
+    for i, (start, end) in notes {
+      is_hold = i > 0 and verses[singer][i].is_hold
+      lyrics += "{start} {end} {if is_hold { "-" } else { "아" }}\n"
+      gap = start - frames.size
+      has_line = lines.any(other => other.all(note => frames.size <= note.0 and note.1 <= start))
+      rests = i == 0 or gap > legato or has_line
+      if rests and is_hold and mistake is none { mistake = lyrics.count("\n") }
+      frames += (if rests { "." } else { "A" }).repeat(gap) + "A".repeat(end - start)
+    }
+
+    expected.push(frames.pad_end(length, '.'))
+  }
+
+  if mistake is some(line_number) {
+    expect problem_in(lyrics).starts_with("{line_number}: `-` can't hold a syllable across a pause")
+  } else {
+    expect performed(lyrics, characters: characters) == expected
+  }
+}

@@ -104,7 +104,10 @@ pub fn TimedLine.start(self) -> Int { @syllables[0].start / ticks }
 pub fn TimedLine.end(self) -> Int { @syllables[@syllables.size - 1].end / ticks }
 
 // Each singer's lines are in order.
-pub fn Sample.lines(self) -> List<TimedLine> {
+pub fn Sample.lines(self) -> List<TimedLine> { @lines_among(@lines_among([])) }
+
+// Where a line starts and ends doesn't depend on its pauses, so `others` may be from a first try.
+fn Sample.lines_among(self, others: [TimedLine]) -> List<TimedLine> {
   var lines = List<TimedLine>()
   for part in [@part] + @more {
     in_the_way = lines.filter(line => {
@@ -112,7 +115,8 @@ pub fn Sample.lines(self) -> List<TimedLine> {
         or Singer.all.any(singer => line.singers.include(singer) and part.singers.include(singer))
     })
 
-    var line = part.timed(in_the_way.map(other => other.end()).max() else 0, @legato, @words)
+    earliest = in_the_way.map(other => other.end()).max() else 0
+    var line = part.timed(earliest, @legato, @words, others)
     spellings.respell(edit line.syllables, @words.korean_words(@blocks()))
     lines.push(line)
   }
@@ -156,15 +160,26 @@ fn Note.lyrics(self, words: WordList) -> List<(Text, List<Timed>)> {
   }
 }
 
-fn Part.timed(self, earliest: Int, legato: Legato, words: WordList) -> TimedLine {
+fn has_line_between(lines: [TimedLine], from: Int, to: Int) -> Bool {
+  lines.any(line => from <= line.start() and line.end() <= to)
+}
+
+fn Part.timed(
+  self,
+  earliest: Int,
+  legato: Legato,
+  words: WordList,
+  others: [TimedLine],
+) -> TimedLine {
   var text = "line {@singers.text}\n", syllables = List<Timed>(), now = earliest
   notes = ([@note] + @more).flat_map(note => note.lyrics(words).map(lyric => (note, lyric)))
   for (note, (lyric, sharing)) in notes {
     gap = note.beat.gap?.time else 0
     start = now + gap
+    is_pause = gap > legato.time or has_line_between(others, now, start)
     now = start + note.beat.length.time
     text += "{as_seconds(start)} {as_seconds(now)} {lyric}\n"
-    if gap <= legato.time and not syllables.is_empty() {
+    if not is_pause and not syllables.is_empty() {
       syllables[syllables.size - 1].end = start * ticks
     }
 
@@ -175,9 +190,11 @@ fn Part.timed(self, earliest: Int, legato: Legato, words: WordList) -> TimedLine
     }
 
     if note.held is some(beat) {
-      // A hold after a pause is a mistake, so its gap is cut to the longest that's sung through.
-      held_from = now + min(beat.gap?.time else 0, legato.time)
-      now = held_from + beat.length.time
+      // A hold after a pause is a mistake, so its gap is cut to the longest that's sung through, or
+      // closed if it has a line in it.
+      gap_end = now + min(beat.gap?.time else 0, legato.time)
+      held_from = if has_line_between(others, now, gap_end) { now } else { gap_end }
+      now = gap_end + beat.length.time
       text += "{as_seconds(held_from)} {as_seconds(now)} -\n"
       syllables[syllables.size - 1].end = now * ticks
     }

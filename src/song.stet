@@ -92,11 +92,7 @@ pub fn read(text: Str, words: Words = Words.empty()) -> Song {
     }
   }
 
-  sections = source.sections(others, "line")
-  drafts = sections.map(section => read_line(section, legato else default_legato))
-  lyrics.refuse_unlisted(drafts.map(draft => draft.tokens[..]), words)
-  var lines = List<Line>()
-  for draft in take drafts { lines.push(draft.line(words)) }
+  lines = read_lines(source.sections(others, "line"), legato else default_legato, words)
   last = lines.max_by(line => line.end())
     else fail Problem { line_number: none, message: "the song has no lines" }
   if length is some(given) and given < last.end() {
@@ -116,6 +112,44 @@ fn read_setting(statement: Statement, edit setting: Time?) {
 fn read_time(statement: Statement, word: Str) -> Time {
   timing.read_time(word)
     else fail statement.problem("`{word}` isn't a time of up to 24 hours, such as 62.5 or 1:02.5")
+}
+
+fn read_lines(sections: [Section], legato: Time, words: Words) -> List<Line> {
+  // Whatever the legato, nothing is sung in a gap that has a whole other line inside it.
+  claim if succeeds {
+    result.size == sections.size and every i, section in sections {
+      every k in 1..section.body.size {
+        if gap_above(section.body, k) is some((from, to))
+            and any other in sections { lies_between(other.body, from, to) } {
+          every syllable in result[i].syllables { syllable.avoids(from, to) }
+        }
+      }
+    }
+  }
+
+  drafts = sections.map(section => read_line(section, legato))
+  lyrics.refuse_unlisted(drafts.map(draft => draft.tokens[..]), words)
+  var lines = List<Line>()
+  for draft in take drafts { lines.push(draft.line(words)) }
+  lines
+}
+
+// These three go by the times as they're written, and count a `-` as a note.
+spec fn time_in(note: Statement, word: Int) -> Time? { timing.read_time(try note.words.get(word)) }
+
+spec fn gap_above(notes: [Statement], k: Int) -> (Time, Time)? {
+  (try time_in(try notes.get(k - 1), 1), try time_in(try notes.get(k), 0))
+}
+
+spec fn lies_between(notes: [Statement], from: Time, to: Time) -> Bool {
+  notes.size > 0
+    and time_in(notes[0], 0) is some(start)
+    and time_in(notes[notes.size - 1], 1) is some(end)
+    and from <= start < end <= to
+}
+
+spec fn Syllable.avoids(self, from: Time, to: Time) -> Bool {
+  @end.is_at_or_before(Instant.of(from)) or Instant.of(to).is_at_or_before(@start)
 }
 
 fn read_line(section: Section, legato: Time) -> Draft {
