@@ -29,6 +29,8 @@ The owner has settled the earlier ones. These, about `--anticipate`, were decide
     from apostrophes at a split.
 11. Before any borrowing or moving, each syllable starts and ends on the frames nearest to its exact
     times.
+12. My singer rests through someone else's line if it lies wholly between one of their notes and the
+    next.
 
 ## Other rules
 - Times go up to 24 hours and frame rates from 1 to 1,000, so that the arithmetic is exact.
@@ -41,6 +43,7 @@ The owner has settled the earlier ones. These, about `--anticipate`, were decide
 - Text is read with its letters joined (Unicode's NFC), so a name that was saved as separate letters
   is written out joined, in file names and in cue files.
 - Lines may be listed in any order, and different singers' lines may overlap. One singer's may not.
+- A `-` counts as a note, both for where a gap is and for where the line inside it ends.
 - Punctuation, symbols and spaces in a lyric aren't sung, so endings are carried between words too.
   They do end an English word, as an invisible character does. A letter such as é is refused.
 - Only the keyboard's `-` splits a word, and only an English one. Punctuation may come before the

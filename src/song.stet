@@ -1,4 +1,5 @@
 // Reads a song: its lines, who sings each, and when each syllable is sung.
+import ./extents { Extent, Extents }
 import ./hangul { Block }
 import ./letters { Letters }
 import ./lyrics { Spelled, Token }
@@ -127,10 +128,32 @@ fn read_lines(sections: [Section], legato: Time, words: Words) -> List<Line> {
     }
   }
 
-  drafts = sections.map(section => read_line(section, legato))
+  extents = Extents.of(sections.filter_map(section => extent_of(section.body)))
+  drafts = sections.map(section => read_line(section, legato, extents))
   lyrics.refuse_unlisted(drafts.map(draft => draft.tokens[..]), words)
   var lines = List<Line>()
+  spec drafted = drafts
   for draft in take drafts { lines.push(draft.line(words)) }
+  prove lines.size == sections.size
+  prove every i, line in lines {
+    every syllable in line.syllables {
+      any note in drafted[i].notes { note.has(syllable) }
+    }
+  }
+
+  prove every i, section in sections { leave_gaps(drafted[i].notes, section.body, extents) }
+  prove every other in sections {
+    extent_of(other.body) is not some(extent) or extents.has(extent)
+  }
+
+  prove every other in sections {
+    every from: Time {
+      every to: Time {
+        if lies_between(other.body, from, to) { extents.any_between(from, to) }
+      }
+    }
+  }
+
   lines
 }
 
@@ -152,12 +175,45 @@ spec fn Syllable.avoids(self, from: Time, to: Time) -> Bool {
   @end.is_at_or_before(Instant.of(from)) or Instant.of(to).is_at_or_before(@start)
 }
 
-fn read_line(section: Section, legato: Time) -> Draft {
+// Returns none if the line's times are wrong, which is reported when it's read in its turn.
+fn extent_of(notes: [Statement]) -> Extent? {
+  claim never panics
+  claim every from: Time {
+    every to: Time {
+      lies_between(notes, from, to)
+        == (result is some(line) and from <= line.start and line.end <= to)
+    }
+  }
+
+  start = try timing.read_time((try notes.first()).words[0])
+  end = try timing.read_time(try (try notes.last()).words.get(1))
+  if start < end { Extent { start, end } } else { none }
+}
+
+// Whether the notes keep out of each gap that has one of the lines in it, and go on after it.
+spec fn leave_gaps(notes: [Note], written: [Statement], lines: Extents) -> Bool {
+  every k in 1..written.size {
+    if gap_above(written, k) is some((from, to)) and lines.any_between(from, to) {
+      (every note in notes { note.until <= from or to <= note.start })
+        and notes.last() is some(last)
+        and to <= last.start
+    }
+  }
+}
+
+fn read_line(section: Section, legato: Time, lines: Extents) -> Draft {
+  claim if succeeds { leave_gaps(result.notes, section.body, lines) }
+
   heading = section.heading
   if heading.words.size == 1 { fail heading.problem("expected `line SINGER`") }
   var notes = List<Note>(), tokens = List<Token>()
-  for statement in section.body {
-    add_note(edit notes, statement, legato)
+  for at, statement in section.body {
+    invariant leave_gaps(notes, section.body[..at], lines)
+    invariant (at == 0) == notes.is_empty()
+    invariant at == 0 or time_in(section.body[at - 1], 1) == notes[notes.size - 1].until
+    invariant every note in notes { note.until <= notes[notes.size - 1].until }
+
+    add_note(edit notes, statement, legato, lines)
     if not is_hold(statement) { lyrics.add_tokens(edit tokens, statement, notes.size - 1) }
   }
 
@@ -168,12 +224,12 @@ fn read_line(section: Section, legato: Time) -> Draft {
 
 fn is_hold(note: Statement) -> Bool { note.words is [_, _, "-"] }
 
-fn add_note(edit notes: List<Note>, note: Statement, legato: Time) {
+fn add_note(edit notes: List<Note>, note: Statement, legato: Time, lines: Extents) {
   // A pause stays silent: nothing above it is stretched, and nothing below it starts early.
   claim if succeeds
       and (old notes).last() is some(above)
       and timing.read_time(note.words[0]) is some(resumes)
-      and resumes - above.until > legato {
+      and (resumes - above.until > legato or lines.any_between(above.until, resumes)) {
     every i, each_note in notes {
       if i < (old notes).size { each_note == (old notes)[i] } else { resumes <= each_note.start }
     }
@@ -190,7 +246,7 @@ fn add_note(edit notes: List<Note>, note: Statement, legato: Time) {
       fail note.problem("this note starts before the one above ends")
     }
 
-    is_pause = start - previous.until > legato
+    is_pause = start - previous.until > legato or lines.any_between(previous.until, start)
     if is_held {
       if is_pause {
         fail note.problem(

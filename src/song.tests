@@ -79,6 +79,19 @@ test "a dash is refused just when its gap is longer than the legato" {
   }
 }
 
+test "a line runs to the end of its last hold, when it's asked whether a gap has it inside" {
+  (hold, expected) = each(("2 3 -", "아0-1000"), ("2 3.000001 -", "아0-3000"))
+  song = "legato 2\nline a\n0 1 아\n3 4 오\nline b\n1 2 바\n{hold}"
+  expect outline(song).starts_with("{expected} 오3000-4000 /")
+}
+
+test "a line whose times are wrong is reported as that, and not as a pause in another" {
+  above = "legato 2\nline a\n0 1 아\n3 4 -\nline b\n"
+  expect problem_in("{above}{each("2 2", "9 2")} 바") == "6: a note has to end after it starts"
+  expect problem_in("{above}2 x 바").starts_with("6: `x` isn't a time")
+  expect problem_in("{above}2") == "6: expected a note, as in `1.5 2.25 사`"
+}
+
 test "a short gap is sung through, but only within a line" {
   notes = "line a\n0 0.9 가\n1 1.899 나\n2 2.95 다\nline a\n3 4 라"
   expect outline(notes) == "가0-1000 나1000-1899 다2000-2950 / 라3000-4000"
