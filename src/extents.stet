@@ -27,7 +27,6 @@ pub fn Extents.of(lines: [Extent]) -> Extents {
   by_start = lines.sorted_by(line => line.start)
   var ends = by_start.map(line => line.end)
   for i in reverse 1..ends.size {
-    invariant ends.size == by_start.size
     invariant every j, end in ends {
       if j < i - 1 { end == by_start[j].end } else { is_earliest_end(end, by_start, j) }
     }

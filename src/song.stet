@@ -142,9 +142,6 @@ fn read_lines(sections: [Section], legato: Time, words: Words) -> List<Line> {
   }
 
   prove every i, section in sections { leave_gaps(drafted[i].notes, section.body, extents) }
-  prove every other in sections {
-    extent_of(other.body) is not some(extent) or extents.has(extent)
-  }
 
   prove every other in sections {
     every from: Time {
@@ -209,7 +206,6 @@ fn read_line(section: Section, legato: Time, lines: Extents) -> Draft {
   var notes = List<Note>(), tokens = List<Token>()
   for at, statement in section.body {
     invariant leave_gaps(notes, section.body[..at], lines)
-    invariant (at == 0) == notes.is_empty()
     invariant at == 0 or time_in(section.body[at - 1], 1) == notes[notes.size - 1].until
     invariant every note in notes { note.until <= notes[notes.size - 1].until }
 

@@ -177,11 +177,4 @@ pub proof fn frames_keep_their_order(rate: Rate, earlier: Time, later: Time) {
 pub proof fn instants_keep_their_order(rate: Rate, earlier: Instant, later: Instant) {
   require earlier.is_at_or_before(later)
   claim rate.frame_nearest(earlier) <= rate.frame_nearest(later)
-
-  (first, last) = (rate.frame_nearest(earlier), rate.frame_nearest(later))
-  (d, e, period) = (earlier.denominator, later.denominator, rate.seconds * second)
-  prove earlier.scaled() * e <= later.scaled() * d
-  prove (2 * first - 1) * period * d * e <= 2 * earlier.scaled() * rate.frames * e
-  prove 2 * earlier.scaled() * rate.frames * e <= 2 * later.scaled() * rate.frames * d
-  prove 2 * later.scaled() * rate.frames * d < (2 * last + 1) * period * e * d
 }
