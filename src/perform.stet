@@ -102,6 +102,15 @@ fn by_character(song: Song, character: Character, style: Style) -> Performance {
       }
     }
 
+    // Without this, the proof of which songs are refused is slow to find.
+    invariant every j, other in song.lines {
+      if j < at and other.is_sung_by(character.name) {
+        can_sing(other, character, style) and every earlier in song.lines[..j] {
+          if earlier.is_sung_by(character.name) { earlier.end() <= other.start() }
+        }
+      }
+    }
+
     if not line.is_sung_by(character.name) { continue }
     if line.start() < busy_until {
       message = "{character.name} is still singing another line when this one starts"

@@ -1,4 +1,6 @@
 // Reads a song: its lines, who sings each, and when each syllable is sung.
+part song_promises
+
 import ./extents { Extent, Extents }
 import ./hangul { Block }
 import ./letters { Letters }
@@ -134,6 +136,8 @@ fn read_lines(sections: [Section], legato: Time, words: Words) -> List<Line> {
   var lines = List<Line>()
   spec drafted = drafts
   for draft in take drafts { lines.push(draft.line(words)) }
+
+  // Each syllable is within a note, the notes keep out of the gaps, and no line is overlooked.
   prove lines.size == sections.size
   prove every i, line in lines {
     every syllable in line.syllables {
@@ -142,7 +146,6 @@ fn read_lines(sections: [Section], legato: Time, words: Words) -> List<Line> {
   }
 
   prove every i, section in sections { leave_gaps(drafted[i].notes, section.body, extents) }
-
   prove every other in sections {
     every from: Time {
       every to: Time {
@@ -152,24 +155,6 @@ fn read_lines(sections: [Section], legato: Time, words: Words) -> List<Line> {
   }
 
   lines
-}
-
-// These three go by the times as they're written, and count a `-` as a note.
-spec fn time_in(note: Statement, word: Int) -> Time? { timing.read_time(try note.words.get(word)) }
-
-spec fn gap_above(notes: [Statement], k: Int) -> (Time, Time)? {
-  (try time_in(try notes.get(k - 1), 1), try time_in(try notes.get(k), 0))
-}
-
-spec fn lies_between(notes: [Statement], from: Time, to: Time) -> Bool {
-  notes.size > 0
-    and time_in(notes[0], 0) is some(start)
-    and time_in(notes[notes.size - 1], 1) is some(end)
-    and from <= start < end <= to
-}
-
-spec fn Syllable.avoids(self, from: Time, to: Time) -> Bool {
-  @end.is_at_or_before(Instant.of(from)) or Instant.of(to).is_at_or_before(@start)
 }
 
 // Returns none if the line's times are wrong, which is reported when it's read in its turn.
@@ -185,17 +170,6 @@ fn extent_of(notes: [Statement]) -> Extent? {
   start = try timing.read_time((try notes.first()).words[0])
   end = try timing.read_time(try (try notes.last()).words.get(1))
   if start < end { Extent { start, end } } else { none }
-}
-
-// Whether the notes keep out of each gap that has one of the lines in it, and go on after it.
-spec fn leave_gaps(notes: [Note], written: [Statement], lines: Extents) -> Bool {
-  every k in 1..written.size {
-    if gap_above(written, k) is some((from, to)) and lines.any_between(from, to) {
-      (every note in notes { note.until <= from or to <= note.start })
-        and notes.last() is some(last)
-        and to <= last.start
-    }
-  }
 }
 
 fn read_line(section: Section, legato: Time, lines: Extents) -> Draft {
@@ -281,15 +255,6 @@ fn Draft.line(self, words: Words) -> Line {
 
   syllables = words.respell_korean(share_notes(@notes, lyrics.spell(@tokens, words)))
   Line { singers: copy @heading.words[1..], syllables, line_number: @heading.line_number }
-}
-
-spec fn Note.has(self, syllable: Syllable) -> Bool { syllable.lies_within(@start, @until) }
-
-// Whether these are the start and the end of one of the note's `count` syllables.
-spec fn Note.is_share(self, index: Int, count: Int, start: Instant, end: Instant) -> Bool {
-  if not start.is_at(@start * count + (@end - @start) * index, count) { return false }
-  if index + 1 == count { return end == Instant.of(@until) }
-  end.is_at(@start * count + (@end - @start) * (index + 1), count)
 }
 
 // Several syllables on one note share it equally.
