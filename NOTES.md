@@ -1,15 +1,11 @@
 # Notes
 
 ## Open questions
-The owner has settled the earlier ones. These, about `--anticipate`, were decided without them.
+The owner has settled the earlier ones. This was decided without them.
 
-- **May an opening move into a rest?** No, since rule 4 says that the mouth rests there. So the
-  first vowel after a pause, or after someone else's line, still opens late, and the sheet says
-  "opening on the beat". An opening does move into the singer's own line before, if no frame lies
-  between them.
-- **How short may the vowel before become?** One frame, even if that's less than a hold. An opening
-  that would take all of it stays, since main vowels are kept ahead of other shapes. So does one
-  that follows a syllable with no frame for its vowel, or with no frames at all.
+- **Is a letter that the table lacks reported before a lip letter without a closure?** No. The
+  table's other mistakes come first, but a missing letter is only found once the song is sung, and is
+  reported at the song's line.
 
 ## Rules that always hold
 1. Every frame of the song has exactly one shape, and my character owns it.
@@ -22,15 +18,18 @@ The owner has settled the earlier ones. These, about `--anticipate`, were decide
 7. Each listed word is sung just as I spelled it, apart from what my rules carry at its edges. No
    word is ever guessed or skipped.
 8. A song that was accepted before there was a word list, and has no listed word, gives the same
-   files as it did then.
+   files as it did then, apart from the five corrections below.
 9. Where an opening has moved, its glide or vowel starts on the frame where the syllable starts
    without `--anticipate`.
 10. Without `--anticipate`, every song gives the same files as before there was that option, apart
-    from apostrophes at a split.
+    from apostrophes at a split and the five corrections below.
 11. Before any borrowing or moving, each syllable starts and ends on the frames nearest to its exact
     times.
 12. My singer rests through someone else's line if it lies wholly between one of their notes and the
     next.
+13. Five corrections outrank rules 8 and 10: a note's shares are exact, ㅁ, ㅂ, ㅃ and ㅍ need a closure
+    or a dash, an option with a value can't be repeated, ‘ is an apostrophe, and a gap with a whole
+    line inside it is a pause. Apart from those, every song gives the same files as before them.
 
 ## Other rules
 - Times go up to 24 hours and frame rates from 1 to 1,000, so that the arithmetic is exact.
@@ -63,11 +62,12 @@ The owner has settled the earlier ones. These, about `--anticipate`, were decide
   unless it's a closure.
 - A syllable with a single frame shows its closure, unless the lips were closed on the frame before.
   The frame after isn't looked at, so a one-frame 엄 in 엄마 loses its vowel, and the sheet marks it.
+- An opening moves into the singer's own line before, if no frame lies between them. The vowel
+  before it may shrink to one frame, even if that's less than a hold.
 - Frames aren't shared out again once openings have moved, so a dropped shape stays dropped. If a
   one-frame 마 moves and gains its vowel, a syllable that shared its closure is then marked `CHECK`.
 - The mouth table only needs the letters that are sung, but it has to name a closure.
-- A lip letter whose shape isn't a closure is reported once the rest of the table has been read
-  without a mistake. The message names the first such letter in the file.
+- If several lip letters have a shape that isn't a closure, the message names the first in the file.
 - A character's name has only letters, digits, - and _, fits in 244 bytes, isn't `all`, and differs
   from the others by more than case. A character with no lines still gets both files.
 - Only the first mistake is reported, except that all the unlisted English words are named together,

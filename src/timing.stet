@@ -15,7 +15,11 @@ pub type Time = Int where 0 <= it <= max_seconds * second
 pub data Instant { whole: Time, numerator: Size, denominator: Size }
   where numerator < denominator, numerator.gcd(denominator) == 1
 
-pub fn Instant.of(time: Time) -> Instant { Instant { whole: time, numerator: 0, denominator: 1 } }
+pub fn Instant.of(time: Time) -> Instant {
+  claim result.is_at(time, 1)
+
+  Instant { whole: time, numerator: 0, denominator: 1 }
+}
 
 // Returns the instant that's `part / parts` of the way from one time to another.
 pub fn Instant.between(from: Time, to: Time, part: Size, parts: Size) -> Instant {
