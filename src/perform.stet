@@ -83,6 +83,7 @@ fn by_character(song: Song, character: Character, style: Style) -> Performance {
   claim if succeeds { result.rests_when_silent(song, style.rate) }
   claim if succeeds { result.sings_own_lines(song, style) }
   claim if succeeds { are_in_order(result.fitted) and are_as_shared(result.fitted) }
+  claim if succeeds { result.shows_syllables() } by { shown_lines_fill(result, song, style) }
 
   var frames = List.filled(style.rate.frame_at(song.length), character.rest)
   var fitted = List.filled(song.lines.size, List<Fitted>()), busy_until: Time = 0

@@ -85,6 +85,11 @@ pub spec fn Performance.shows_syllables(self) -> Bool {
   }
 }
 
+proof fn shown_lines_fill(performance: Performance, song: Song, style: Style) {
+  require performance.sings_own_lines(song, style), are_in_order(performance.fitted)
+  claim performance.shows_syllables()
+}
+
 pub spec fn Fitted.fills(self, frames: [Drawing]) -> Bool {
   @span.end <= frames.size and @plan.poses.fill(frames[@span.start..@span.end], @shares)
 }
