@@ -179,6 +179,7 @@ fn read_line(section: Section, legato: Time, lines: Extents) -> Draft {
   if heading.words.size == 1 { fail heading.problem("expected `line SINGER`") }
   var notes = List<Note>(), tokens = List<Token>()
   for at, statement in section.body {
+    // No gap so far has been sung through if it has a line in it.
     invariant leave_gaps(notes, section.body[..at], lines)
     invariant at == 0 or time_in(section.body[at - 1], 1) == notes[notes.size - 1].until
     invariant every note in notes { note.until <= notes[notes.size - 1].until }

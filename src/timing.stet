@@ -174,8 +174,6 @@ pub spec fn is_start_of(frame: Int, microseconds: Int, rate: Rate) -> Bool {
 pub proof fn frames_keep_their_order(rate: Rate, earlier: Time, later: Time) {
   require earlier <= later
   claim rate.frame_at(earlier) <= rate.frame_at(later)
-
-  instants_keep_their_order(rate, Instant.of(earlier), Instant.of(later))
 }
 
 pub proof fn instants_keep_their_order(rate: Rate, earlier: Instant, later: Instant) {
