@@ -1,35 +1,22 @@
 # Notes
 
 ## Open questions
-The owner has settled the earlier ones. This was decided without them.
-
-- **Is a letter that the table lacks reported before a lip letter without a closure?** No. The
-  table's other mistakes come first, but a missing letter is only found once the song is sung, and is
-  reported at the song's line.
+There are none.
 
 ## Rules that always hold
 1. Every frame of the song has exactly one shape, and my character owns it.
-2. Timing never drifts: the last syllable is as close to its note as the first.
+2. Timing never drifts. Before any borrowing or moving, each syllable starts and ends on the frames
+   nearest to its exact times, however late in the song it is.
 3. A syllable never loses a lip closure or its main vowel to make room for one of its other
    consonants or its glide.
-4. My singer's mouth rests whenever they aren't singing, whoever else is.
+4. My singer's mouth rests whenever they aren't singing, whoever else is. Whatever the legato, it
+   rests through someone else's line that lies wholly between one of their notes and the next.
 5. An ending is carried only as my rules say, and never across a pause or into another line.
 6. A mistake in my files is reported, and leaves the cue files that I had as they were.
 7. Each listed word is sung just as I spelled it, apart from what my rules carry at its edges. No
    word is ever guessed or skipped.
-8. A song that was accepted before there was a word list, and has no listed word, gives the same
-   files as it did then, apart from the five corrections below.
-9. Where an opening has moved, its glide or vowel starts on the frame where the syllable starts
+8. Where an opening has moved, its glide or vowel starts on the frame where the syllable starts
    without `--anticipate`.
-10. Without `--anticipate`, every song gives the same files as before there was that option, apart
-    from apostrophes at a split and the five corrections below.
-11. Before any borrowing or moving, each syllable starts and ends on the frames nearest to its exact
-    times.
-12. My singer rests through someone else's line if it lies wholly between one of their notes and the
-    next.
-13. Five corrections outrank rules 8 and 10: a note's shares are exact, ㅁ, ㅂ, ㅃ and ㅍ need a closure
-    or a dash, an option with a value can't be repeated, ‘ is an apostrophe, and a gap with a whole
-    line inside it is a pause. Apart from those, every song gives the same files as before them.
 
 ## Other rules
 - Times go up to 24 hours and frame rates from 1 to 1,000, so that the arithmetic is exact.
@@ -67,7 +54,8 @@ The owner has settled the earlier ones. This was decided without them.
 - Frames aren't shared out again once openings have moved, so a dropped shape stays dropped. If a
   one-frame 마 moves and gains its vowel, a syllable that shared its closure is then marked `CHECK`.
 - The mouth table only needs the letters that are sung, but it has to name a closure.
-- If several lip letters have a shape that isn't a closure, the message names the first in the file.
+- A lip letter without a closure is reported after the table's other mistakes, but before a letter
+  that the table lacks. If there are several, the message names the first in the file.
 - A character's name has only letters, digits, - and _, fits in 244 bytes, isn't `all`, and differs
   from the others by more than case. A character with no lines still gets both files.
 - Only the first mistake is reported, except that all the unlisted English words are named together,
