@@ -1,3 +1,4 @@
+import ./source { problem_in }
 import ./words
 
 const standard: Str = embed "../example/rules.txt"
@@ -5,11 +6,6 @@ const standard: Str = embed "../example/rules.txt"
 fn sung(rules: Str, notes: Str, list: Str = "") -> Text {
   line = song.read("line a\n{notes}", words.read(list)).lines[0]
   read(rules).apply(line.syllables).map(letters => letters.joined()).join("")
-}
-
-fn problem_in(text: Str) -> Text {
-  _ = read(text) catch problem { return "{problem.line_number else 0}: {problem.message}" }
-  "none"
 }
 
 test "the example's rules give the standard pronunciations" {
@@ -78,11 +74,11 @@ test "no rule applies where the ending or the opening is a Latin letter" {
 }
 
 test "each mistake is reported with its line" {
-  expect problem_in("ㄱ ㅇ - ㄱ") == "1: expected a rule, as in `ㄺ ㅇ = ㄹ ㄱ`"
-  expect problem_in("ㄸ ㅇ = - ㄸ") == "1: `ㄸ` isn't an ending"
-  expect problem_in("ㄺ ㅇ = - ㄺ") == "1: `ㄺ` isn't an opening"
-  expect problem_in("v ㅇ = - ㅂ") == "1: `v` isn't an ending"
-  expect problem_in("ㅂ ㅇ = - v") == "1: `v` isn't an opening"
-  expect problem_in("ㄱ 인 = - ㄱ") == "1: write `인` without its ending"
-  expect problem_in("ㄱ ㅇ = - ㄱ\nㄱ ㅇ = ㄱ ㅇ") == "2: there's already a rule for `ㄱ ㅇ`"
+  expect problem_in(read, "ㄱ ㅇ - ㄱ") == "1: expected a rule, as in `ㄺ ㅇ = ㄹ ㄱ`"
+  expect problem_in(read, "ㄸ ㅇ = - ㄸ") == "1: `ㄸ` isn't an ending"
+  expect problem_in(read, "ㄺ ㅇ = - ㄺ") == "1: `ㄺ` isn't an opening"
+  expect problem_in(read, "v ㅇ = - ㅂ") == "1: `v` isn't an ending"
+  expect problem_in(read, "ㅂ ㅇ = - v") == "1: `v` isn't an opening"
+  expect problem_in(read, "ㄱ 인 = - ㄱ") == "1: write `인` without its ending"
+  expect problem_in(read, "ㄱ ㅇ = - ㄱ\nㄱ ㅇ = ㄱ ㅇ") == "2: there's already a rule for `ㄱ ㅇ`"
 }

@@ -1,3 +1,5 @@
+import ./source { problem_in }
+
 const example_cast: Str = embed "../example/cast.txt"
 const example_table: Str = embed "../example/mouths.txt"
 
@@ -11,11 +13,6 @@ fn shown(character: Character, shapes: Str) -> Text {
       "-"
     })
     .join(" ")
-}
-
-fn problem_in(text: Str) -> Text {
-  _ = read(text) catch problem { return "{problem.line_number else 0}: {problem.message}" }
-  "none"
 }
 
 test "a shape is shown by its own drawing, or else by the first substitute that has one" {
@@ -53,25 +50,28 @@ test "the lips meet in whichever drawing shows a closure" {
 
 test "names that would share a file on some disks are refused, in any alphabet" {
   (first, second) = each(("Éva", "éva"), ("Аня", "аня"))
-  expect problem_in("character {first}\nshapes X\nrest X\ncharacter {second}\nshapes X\nrest X")
-    == "4: there's already a character called `{second}`"
+  expect problem_in(
+    read,
+    "character {first}\nshapes X\nrest X\ncharacter {second}\nshapes X\nrest X",
+  ) == "4: there's already a character called `{second}`"
 }
 
 test "each mistake is reported with its line" {
-  expect problem_in("") == "0: the cast is empty"
-  expect problem_in("shapes A") == "1: expected `character` before this"
-  expect problem_in("character a b") == "1: expected `character NAME`"
-  expect problem_in("character all") == "1: `all` means the whole cast"
-  expect problem_in("character ../a") == "1: a name can only have letters, digits, - and _"
-  expect problem_in("character a\nshapes A") == "1: a needs a resting shape, as in `rest idle`"
-  expect problem_in("character a\nrest X") == "2: `X` isn't among this character's `shapes`"
+  expect problem_in(read, "") == "0: the cast is empty"
+  expect problem_in(read, "shapes A") == "1: expected `character` before this"
+  expect problem_in(read, "character a b") == "1: expected `character NAME`"
+  expect problem_in(read, "character all") == "1: `all` means the whole cast"
+  expect problem_in(read, "character ../a") == "1: a name can only have letters, digits, - and _"
+  expect problem_in(read, "character a\nshapes A")
+    == "1: a needs a resting shape, as in `rest idle`"
+  expect problem_in(read, "character a\nrest X") == "2: `X` isn't among this character's `shapes`"
 
   start = "character a\nshapes X\nrest X\n"
-  expect problem_in("{start}rest X") == "4: `rest` is given twice"
-  expect problem_in("{start}mouth X").starts_with("4: expected `character`, `shapes`")
-  expect problem_in("{start}show A = Y") == "4: `Y` isn't among this character's `shapes`"
-  expect problem_in("{start}show A = X X") == "4: expected `show SHAPE... = SHAPE`"
-  expect problem_in("{start}show A A = X") == "4: `A` is shown twice"
-  expect problem_in("{start}character A\nshapes X\nrest X")
+  expect problem_in(read, "{start}rest X") == "4: `rest` is given twice"
+  expect problem_in(read, "{start}mouth X").starts_with("4: expected `character`, `shapes`")
+  expect problem_in(read, "{start}show A = Y") == "4: `Y` isn't among this character's `shapes`"
+  expect problem_in(read, "{start}show A = X X") == "4: expected `show SHAPE... = SHAPE`"
+  expect problem_in(read, "{start}show A A = X") == "4: `A` is shown twice"
+  expect problem_in(read, "{start}character A\nshapes X\nrest X")
     == "4: there's already a character called `A`"
 }

@@ -1,12 +1,9 @@
+import ./source { problem_in }
+
 const example: Str = embed "../example/mouths.txt"
 
 fn shapes_in(text: Str, syllable: Char) -> Shapes {
   read(text).shapes_of(Letters.of(hangul.split(syllable) else panic("it's a block")))
-}
-
-fn problem_in(text: Str) -> Text {
-  _ = read(text) catch problem { return "{problem.line_number else 0}: {problem.message}" }
-  "none"
 }
 
 expect shapes_in(example, '관') == Shapes { opening: "K", glide: "U", vowel: "A", ending: "N" }
@@ -42,20 +39,23 @@ test "a run of small Latin letters is a consonant like any other" {
 }
 
 test "each mistake is reported with its line" {
-  expect problem_in("opening ㅁ = M") == "0: say which shape closes the lips, as in `closure M`"
-  expect problem_in("closure m\nopening ㅁ = M") == "1: no opening or ending has the shape `m`"
-  expect problem_in("final ㅁ = M").starts_with("1: expected `opening`, `vowel`")
-  expect problem_in("opening ㅁ M") == "1: expected `opening LETTER... = SHAPE`"
-  expect problem_in("opening ㅁ = M = N") == "1: expected `opening LETTER... = SHAPE`"
-  expect problem_in("opening ㅏ = A") == "1: `ㅏ` isn't an opening"
-  expect problem_in("opening F = F") == "1: `F` isn't an opening"
-  expect problem_in("ending th = N\nending th = S") == "2: the ending th is given twice"
-  expect problem_in("ending ㅁ = M N") == "1: an ending takes one shape, or a dash"
-  expect problem_in("vowel ㅏ = -") == "1: a vowel needs a shape"
-  expect problem_in("vowel ㅙ = U A E") == "1: a vowel takes one shape, or a glide and a shape"
-  expect problem_in("vowel ㅏ = A\nvowel ㅏ = E") == "2: the vowel ㅏ is given twice"
-  expect problem_in("substitute A E = I") == "1: expected `substitute SHAPE = SHAPE...`"
-  expect problem_in("substitute A = E\nsubstitute A = I") == "2: `A` already has substitutes"
+  expect problem_in(read, "opening ㅁ = M")
+    == "0: say which shape closes the lips, as in `closure M`"
+  expect problem_in(read, "closure m\nopening ㅁ = M")
+    == "1: no opening or ending has the shape `m`"
+  expect problem_in(read, "final ㅁ = M").starts_with("1: expected `opening`, `vowel`")
+  expect problem_in(read, "opening ㅁ M") == "1: expected `opening LETTER... = SHAPE`"
+  expect problem_in(read, "opening ㅁ = M = N") == "1: expected `opening LETTER... = SHAPE`"
+  expect problem_in(read, "opening ㅏ = A") == "1: `ㅏ` isn't an opening"
+  expect problem_in(read, "opening F = F") == "1: `F` isn't an opening"
+  expect problem_in(read, "ending th = N\nending th = S") == "2: the ending th is given twice"
+  expect problem_in(read, "ending ㅁ = M N") == "1: an ending takes one shape, or a dash"
+  expect problem_in(read, "vowel ㅏ = -") == "1: a vowel needs a shape"
+  expect problem_in(read, "vowel ㅙ = U A E")
+    == "1: a vowel takes one shape, or a glide and a shape"
+  expect problem_in(read, "vowel ㅏ = A\nvowel ㅏ = E") == "2: the vowel ㅏ is given twice"
+  expect problem_in(read, "substitute A E = I") == "1: expected `substitute SHAPE = SHAPE...`"
+  expect problem_in(read, "substitute A = E\nsubstitute A = I") == "2: `A` already has substitutes"
 }
 
 test "only the four lip letters need a closure, as openings and as endings" {
@@ -63,7 +63,7 @@ test "only the four lip letters need a closure, as openings and as endings" {
   letter = each(korean.map(letter => "{letter}") + ["m", "b", "p"])
   shape = each("M", "P", "m", "N", "-")
   others = "opening x = M\nending x = P\nending y = N"
-  problem = problem_in("closure M\n{place.name} {letter} = {shape}\n{others}\nclosure P")
+  problem = problem_in(read, "closure M\n{place.name} {letter} = {shape}\n{others}\nclosure P")
   is_mistake = letter is "ㅁ" | "ㅂ" | "ㅃ" | "ㅍ" and shape is "m" | "N"
   message = "2: the lips meet in the {place.name} {letter}, but no `closure` names `{shape}`"
   expect problem == if is_mistake { message } else { "none" }
@@ -71,9 +71,9 @@ test "only the four lip letters need a closure, as openings and as endings" {
 
 test "a lip letter without a closure is reported after the table's other mistakes, in its order" {
   typos = "ending ㄴ ㅍ ㅂ = p\nopening ㅁ = m\nopening ㅂ = M\n"
-  expect problem_in(typos) == "0: say which shape closes the lips, as in `closure M`"
-  expect problem_in("{typos}closure M P") == "4: no opening or ending has the shape `P`"
-  expect problem_in("{typos}closure M\nvowel ㅏ = -") == "5: a vowel needs a shape"
-  expect problem_in("{typos}closure M")
+  expect problem_in(read, typos) == "0: say which shape closes the lips, as in `closure M`"
+  expect problem_in(read, "{typos}closure M P") == "4: no opening or ending has the shape `P`"
+  expect problem_in(read, "{typos}closure M\nvowel ㅏ = -") == "5: a vowel needs a shape"
+  expect problem_in(read, "{typos}closure M")
     == "1: the lips meet in the ending ㅍ, but no `closure` names `p`"
 }

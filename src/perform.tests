@@ -1,3 +1,5 @@
+import ./source { problem_in }
+
 const example_table: Str = embed "../example/mouths.txt"
 const example_rules: Str = embed "../example/rules.txt"
 
@@ -24,14 +26,6 @@ fn performed(lyrics: Str, table: Str = example_table, characters: Str = duet) ->
   by_cast(song.read(lyrics), cast.read(characters), style).map(performance => {
     performance.frames.map(drawing => performance.character.drawings[drawing]).join("")
   })
-}
-
-fn problem_in(lyrics: Str, table: Str = example_table) -> Text {
-  _ = performed(lyrics, table) catch problem {
-    return "{problem.line_number else 0}: {problem.message}"
-  }
-
-  "none"
 }
 
 test "each character sings the same line with their own drawings" {
@@ -87,25 +81,26 @@ test "a closure that falls between two frames is still shown" {
 test "a singer's lines may touch, but not overlap around someone else's" {
   expect performed("line a\n2 4 오\nline a\n0 2 아")[0] == "AAOO"
   overlap = "5: a is still singing another line when this one starts"
-  expect problem_in("line a\n0 9 아\nline b\n1 2 오\nline a\n3 4 이") == overlap
-  expect problem_in("line a\n0 1 아\nline b\n0 2 오\nline a\n0 1 이") == overlap
+  expect problem_in(performed, "line a\n0 9 아\nline b\n1 2 오\nline a\n3 4 이") == overlap
+  expect problem_in(performed, "line a\n0 1 아\nline b\n0 2 오\nline a\n0 1 이") == overlap
 }
 
 test "each mistake is reported with its line" {
-  expect problem_in("line a c\n0 1 아") == "1: `c` isn't in the cast"
-  expect problem_in("line a\n0 2 아\nline all\n1 3 오")
+  expect problem_in(performed, "line a c\n0 1 아") == "1: `c` isn't in the cast"
+  expect problem_in(performed, "line a\n0 2 아\nline all\n1 3 오")
     == "3: a is still singing another line when this one starts"
-  expect problem_in("line a\n0 1 마", "closure M\nopening ㅁ = M")
+  table = "closure M\nopening ㅁ = M"
+  expect problem_in(lyrics => performed(lyrics, table), "line a\n0 1 마")
     == "2: the mouth table lacks the vowel ㅏ, which 마 needs"
-  expect problem_in("line all\n0 1 마", "closure M\nopening ㅁ = M\nvowel ㅏ = E")
+  expect problem_in(lyrics => performed(lyrics, "{table}\nvowel ㅏ = E"), "line all\n0 1 마")
     == "2: b has nothing to show for `E`, which 마 needs"
 }
 
 test "a missing letter or drawing is reported at its own note, as it's sung" {
   table = "closure M\nopening ㅁ = M\nopening ㅇ = -\nvowel ㅏ = A\nvowel ㅔ = E"
-  expect problem_in("line a\n0 1 맘\n1 2 오", table)
+  expect problem_in(lyrics => performed(lyrics, table), "line a\n0 1 맘\n1 2 오")
     == "3: the mouth table lacks the vowel ㅗ, which 모 needs"
-  expect problem_in("line b\n0 1 맘\n1 2 에", table)
+  expect problem_in(lyrics => performed(lyrics, table), "line b\n0 1 맘\n1 2 에")
     == "3: b has nothing to show for `E`, which 메 needs"
 }
 
@@ -151,7 +146,8 @@ test "a gap is a pause just when it's longer than the legato, or has a whole lin
   }
 
   if mistake is some(line_number) {
-    expect problem_in(lyrics).starts_with("{line_number}: `-` can't hold a syllable across a pause")
+    expect problem_in(performed, lyrics)
+      .starts_with("{line_number}: `-` can't hold a syllable across a pause")
   } else {
     expect performed(lyrics, characters: characters) == expected
   }

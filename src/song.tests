@@ -1,4 +1,5 @@
 import ./samples { Gap, Legato, Sample, Singer, ticks }
+import ./source { problem_in }
 
 const list = "baby = 베이 비\nlove = 러v\nforever = f오 레 v어\ni'm = 아임\n2 = 투\n러 = 카"
 
@@ -11,14 +12,6 @@ fn outline(text: Str) -> Text {
         .join(" ")
     )
     .join(" / ")
-}
-
-fn problem_in(text: Str) -> Text {
-  _ = read(text, words.read(list)) catch problem {
-    return "{problem.line_number else 0}: {problem.message}"
-  }
-
-  "none"
 }
 
 test "a song has lines, singers and a length" {
@@ -34,7 +27,7 @@ test "without a length, a song ends with its latest note" {
 
 test "a song may end just as its last note does, but no sooner" {
   expect read("length 2\nline a\n0 2 가").length == 2_000_000
-  expect problem_in("length 1.999999\nline a\n0 2 가\nline b\n1 1.5 나")
+  expect problem_in(outline, "length 1.999999\nline a\n0 2 가\nline b\n1 1.5 나")
     == "2: this line runs past the song's length"
 }
 
@@ -64,14 +57,14 @@ test "a dash holds a syllable through more notes" {
 }
 
 test "a dash can't keep a mouth open through a pause, where someone else may be singing" {
-  expect problem_in("line a\n0 1 밤\n5 6 -\nline b\n2 4 오")
+  expect problem_in(outline, "line a\n0 1 밤\n5 6 -\nline b\n2 4 오")
     == "3: `-` can't hold a syllable across a pause: close the gap, or write what's sung here"
 }
 
 test "a dash is refused just when its gap is longer than the legato" {
   gap = each(Gap.all)
   legato = each(Legato.all)
-  problem = problem_in("line a\n0 1 밤\n1.{gap.time.zero_pad(6)} 2 -\n{legato.text}")
+  problem = problem_in(outline, "line a\n0 1 밤\n1.{gap.time.zero_pad(6)} 2 -\n{legato.text}")
   expect if gap.time <= legato.time {
     problem == "none"
   } else {
@@ -87,9 +80,10 @@ test "a line runs to the end of its last hold, when it's asked whether a gap has
 
 test "a line whose times are wrong is reported as that, and not as a pause in another" {
   above = "legato 2\nline a\n0 1 아\n3 4 -\nline b\n"
-  expect problem_in("{above}{each("2 2", "9 2")} 바") == "6: a note has to end after it starts"
-  expect problem_in("{above}2 x 바").starts_with("6: `x` isn't a time")
-  expect problem_in("{above}2") == "6: expected a note, as in `1.5 2.25 사`"
+  expect problem_in(outline, "{above}{each("2 2", "9 2")} 바")
+    == "6: a note has to end after it starts"
+  expect problem_in(outline, "{above}2 x 바").starts_with("6: `x` isn't a time")
+  expect problem_in(outline, "{above}2") == "6: expected a note, as in `1.5 2.25 사`"
 }
 
 test "a short gap is sung through, but only within a line" {
@@ -134,7 +128,7 @@ test "anything but a letter, a digit or an apostrophe between them ends an Engli
 
 test "one message names each unlisted word once, at the first line of the file that has it" {
   notes = "line b\n5 6 Tonight love\n6 7 -\n7 8 it’s 22\nline a\n0 1 tonight IT'S dancing"
-  expect problem_in(notes)
+  expect problem_in(outline, notes)
     == "0: these English words need a spelling in --words: "
       + "`Tonight` (line 2), `it’s` (line 4), `22` (line 4), `dancing` (line 6)"
 }
@@ -166,46 +160,51 @@ test "apostrophes that touch the letters at a split belong to the word" {
   )
   var text = "line a\n"
   for at, lyric in lyrics.split_text(" / ").list() { text += "{at} {at + 1} {lyric}\n" }
-  expect problem_in(text).ends_with("--words: `{word}` (line 2)")
+  expect problem_in(outline, text).ends_with("--words: `{word}` (line 2)")
 }
 
 test "a split word needs just as many notes as it has parts" {
-  expect problem_in("line a\n0 1 for-\n1 2 -\n2 3 ever")
+  expect problem_in(outline, "line a\n0 1 for-\n1 2 -\n2 3 ever")
     == "2: `forever` is split over 2 notes, but its spelling has 3 parts"
-  expect problem_in("line a\n0 1 b-\n1 2 a-\n2 3 by")
+  expect problem_in(outline, "line a\n0 1 b-\n1 2 a-\n2 3 by")
     == "2: `baby` is split over 3 notes, but its spelling has 2 parts"
-  expect problem_in("line a\n0 1 lo-\n1 2 ve")
+  expect problem_in(outline, "line a\n0 1 lo-\n1 2 ve")
     == "2: `love` is split over 2 notes, but its spelling has 1 part"
 }
 
 test "a split word needs English after its hyphen, in its own line" {
   rest = each("", "1 2 -", "1 2 비", "1 2 오 by", "1 2 ...\n2 3 by", "line a\n1 2 by")
-  expect problem_in("line a\n0 1 ba-\n{rest}")
+  expect problem_in(outline, "line a\n0 1 ba-\n{rest}")
     == "2: `ba-` needs English to go on with on the line's next note"
-  expect problem_in("line a\n0 1 dancin'-\n{rest}")
+  expect problem_in(outline, "line a\n0 1 dancin'-\n{rest}")
     == "2: `dancin'-` needs English to go on with on the line's next note"
 }
 
 test "a split word that isn't listed is named whole, at the line where it starts" {
-  expect problem_in("line a\n0 1 love-\n1 2 ly\n2 3 lovely").ends_with(": `lovely` (line 2)")
+  expect problem_in(outline, "line a\n0 1 love-\n1 2 ly\n2 3 lovely")
+    .ends_with(": `lovely` (line 2)")
 }
 
 test "each mistake is reported with its line" {
-  expect problem_in("# nothing") == "0: the song has no lines"
-  expect problem_in("0 1 가") == "1: expected `line` before this"
-  expect problem_in("line\n0 1 가") == "1: expected `line SINGER`"
-  expect problem_in("line a\nline b\n0 1 가") == "1: this line has no notes"
-  expect problem_in("line a\n0 가") == "2: expected a note, as in `1.5 2.25 사`"
-  expect problem_in("line a\n0 x 가").starts_with("2: `x` isn't a time")
-  expect problem_in("line a\n1 1 가") == "2: a note has to end after it starts"
-  expect problem_in("line a\n0 2 가\n1 3 나") == "3: this note starts before the one above ends"
-  expect problem_in("line a\n0 3 가\n1 2 -") == "3: this note starts before the one above ends"
-  expect problem_in("line a\n0 1 -") == "2: `-` holds a syllable, but this line has none yet"
-  expect problem_in("line a\n0 1 오 café").starts_with("2: `é` isn't a Hangul syllable")
-  expect problem_in("line a\n0 1 ...") == "2: this note has no syllable"
-  expect problem_in("length 1\nline a\n0 2 가") == "2: this line runs past the song's length"
-  expect problem_in("length 1\nlength 2") == "2: `length` is given twice"
-  expect problem_in("legato") == "1: expected `legato TIME`"
+  expect problem_in(outline, "# nothing") == "0: the song has no lines"
+  expect problem_in(outline, "0 1 가") == "1: expected `line` before this"
+  expect problem_in(outline, "line\n0 1 가") == "1: expected `line SINGER`"
+  expect problem_in(outline, "line a\nline b\n0 1 가") == "1: this line has no notes"
+  expect problem_in(outline, "line a\n0 가") == "2: expected a note, as in `1.5 2.25 사`"
+  expect problem_in(outline, "line a\n0 x 가").starts_with("2: `x` isn't a time")
+  expect problem_in(outline, "line a\n1 1 가") == "2: a note has to end after it starts"
+  expect problem_in(outline, "line a\n0 2 가\n1 3 나")
+    == "3: this note starts before the one above ends"
+  expect problem_in(outline, "line a\n0 3 가\n1 2 -")
+    == "3: this note starts before the one above ends"
+  expect problem_in(outline, "line a\n0 1 -")
+    == "2: `-` holds a syllable, but this line has none yet"
+  expect problem_in(outline, "line a\n0 1 오 café").starts_with("2: `é` isn't a Hangul syllable")
+  expect problem_in(outline, "line a\n0 1 ...") == "2: this note has no syllable"
+  expect problem_in(outline, "length 1\nline a\n0 2 가")
+    == "2: this line runs past the song's length"
+  expect problem_in(outline, "length 1\nlength 2") == "2: `length` is given twice"
+  expect problem_in(outline, "legato") == "1: expected `legato TIME`"
 }
 
 table Mark | text: Str {

@@ -43,3 +43,9 @@ test "a file's statements are its lines' words, with nothing from their comments
 
   expect statements(text, names_shapes) == expected
 }
+
+// Returns the mistake that `read` finds in a text, after its line number, or 0 if it has no line.
+pub fn problem_in<T: Owned>(read: fn(Str) -> T fails Problem, text: Str) -> Text {
+  _ = read(text) catch problem { return "{problem.line_number else 0}: {problem.message}" }
+  "none"
+}

@@ -1,12 +1,9 @@
+import ./source { problem_in }
+
 fn spelled(list: Str, word: Str) -> Text? {
   words = read(list)
   parts = try words.spelling_of(word)
   parts.map(part => part.map(sung => sung.joined()).join("|")).join(" ")
-}
-
-fn problem_in(text: Str) -> Text {
-  _ = read(text) catch problem { return "{problem.line_number else 0}: {problem.message}" }
-  "none"
 }
 
 // Returns a song's lines before any ending is carried, with a + before each listed word.
@@ -68,23 +65,25 @@ test "each syllable of a Korean word keeps its own time" {
 }
 
 test "a word that's given twice is reported with its second line" {
-  expect problem_in("i'm = 아임\n\nI’M = 아임") == "3: `I’M` is given twice"
-  expect problem_in("맛 = 맏\n맛없 = 마덥\n맛 = 마") == "3: `맛` is given twice"
+  expect problem_in(read, "i'm = 아임\n\nI’M = 아임") == "3: `I’M` is given twice"
+  expect problem_in(read, "맛 = 맏\n맛없 = 마덥\n맛 = 마") == "3: `맛` is given twice"
 }
 
 test "a word has to be English, or all Hangul blocks" {
   word = each("love해", "ba-by", "dancin'", "'cause", "café", "ㅋㅋ", "맛!", "'")
-  expect problem_in("{word} = 마") == "1: `{word}` is neither an English word nor all Hangul blocks"
+  expect problem_in(read, "{word} = 마")
+    == "1: `{word}` is neither an English word nor all Hangul blocks"
 }
 
 test "a malformed spelling is refused" {
   part = each("v", "러V", "F오", "러v어", "러2", "ㄹ", "러-", "러é", "=")
-  expect problem_in("love = 러v\nlover = 러 {part}").starts_with("2: `{part}` isn't Hangul blocks")
+  expect problem_in(read, "love = 러v\nlover = 러 {part}")
+    .starts_with("2: `{part}` isn't Hangul blocks")
 }
 
 test "each other mistake is reported with its line" {
   statement = each("love", "love =", "love 러v", "love=러v", "= 러v", "my love = 마이 러v")
-  expect problem_in(statement) == "1: expected a word, as in `baby = 베이 비`"
-  expect problem_in("맛없어 = 마덥") == "1: `맛없어` has 3 syllables, but its spelling has 2"
-  expect problem_in("맛 = 마 스") == "1: `맛` has 1 syllable, but its spelling has 2"
+  expect problem_in(read, statement) == "1: expected a word, as in `baby = 베이 비`"
+  expect problem_in(read, "맛없어 = 마덥") == "1: `맛없어` has 3 syllables, but its spelling has 2"
+  expect problem_in(read, "맛 = 마 스") == "1: `맛` has 1 syllable, but its spelling has 2"
 }
