@@ -1,64 +1,17 @@
-// Openings that move or stay, run through the real main. The first four cases are the owner's.
-import server/scenarios { CommandResult, read_file, run_command, write_file }
-import ./main
-
-const mouth_table = """
-  closure M
-  opening ㅁ ㅂ = M
-  opening ㄴ ㄷ ㄹ = N
-  opening ㅆ = S
-  opening ㅇ ㅎ = -
-  opening f v = F
-  vowel ㅏ = A
-  vowel ㅓ = EO
-  vowel ㅐ ㅔ = E
-  vowel ㅗ = O
-  vowel ㅣ = I
-  vowel ㅘ = O A
-  ending ㅁ ㅂ = M
-  ending ㄴ = N
-  ending v = F
-  """
-
-const mina = "character mina\nshapes rest M N S F A EO E O I\nrest rest\n"
-const duet = "{mina}character joon\nshapes idle M A EO E O I\nrest idle\n"
-
-fn with_tool(scene: fn()) { scenarios.run(main.main, autostart: false, scene) }
-
-fn sing(song: Str, options: Str = "--anticipate", cast: Str = mina) -> CommandResult {
-  write_file("song.txt", song)
-  write_file("mouths.txt", mouth_table)
-  write_file("cast.txt", cast)
-  run_command("song.txt --mouths mouths.txt --cast cast.txt {options} --out cues")
-}
-
-// Returns a singer's cues, as in M:2 A:4.
-fn cues(singer: Str = "mina") -> Text {
-  rows = (read_file("cues/{singer}.cues.csv") else panic("it was saved")).lines()
-  shapes = rows[1..].map(row => row.split(',').last() else panic("a row has cells"))
-  shapes.chunks_by(shape => shape).map(run => "{run[0]}:{run.size}").join(" ")
-}
+// Openings that move or stay, run through the real main.
+import server/scenarios
+import ./command { cues, duet, sheet, sing, summary, with_tool }
 
 // Returns Mina's cues for a duet in which times are also frames.
 fn anticipated(song: Str) -> Text {
-  expect sing(song, "--anticipate --fps 1", duet).exit_code == 0
+  expect sing(song, "--anticipate --fps 1", cast: duet).exit_code == 0
   cues()
 }
-
-// Returns the rows and headings of Mina's review sheet, without their layout.
-fn sheet() -> List<Text> {
-  lines = (read_file("cues/mina.review.txt") else panic("it was saved")).lines()
-  lines[3..]
-    .filter(line => not line.is_blank() and not line.contains("remarks"))
-    .map(line => line.words().list().join(" "))
-}
-
-fn summary(text: Str) -> CommandResult { CommandResult { stdout: "{text}\n" } }
 
 test "an opening takes the end of the vowel before it, and pushes an ending earlier"
     with scenarios {
   with_tool(() => {
-    expect sing("line mina\n0 0.5 아\n0.5 1 밤\n1 1.5 나\n")
+    expect sing("line mina\n0 0.5 아\n0.5 1 밤\n1 1.5 나\n", "--anticipate")
       == summary("mina: 36 frames, 3 syllables, 0 simplified, 0 to check")
     expect cues() == "A:10 M:2 A:8 M:2 N:2 A:12"
     expect sheet() == [
@@ -73,10 +26,8 @@ test "an opening takes the end of the vowel before it, and pushes an ending earl
 test "carried and Latin openings move, a glide lands on the beat, and frame 0 stays"
     with scenarios {
   with_tool(() => {
-    write_file("words.txt", "far = f아\n")
-    write_file("rules.txt", "ㅁ ㅇ = - ㅁ\n")
-    options = "--words words.txt --rules rules.txt --anticipate"
-    expect sing("line mina\n0 0.5 밤\n0.5 1 에\n1 1.5 봐\n1.5 2 far\n", options)
+    song = "line mina\n0 0.5 밤\n0.5 1 에\n1 1.5 봐\n1.5 2 far\n"
+    expect sing(song, "--anticipate", words: "far = f아\n", rules: "ㅁ ㅇ = - ㅁ\n")
       == summary("mina: 48 frames, 4 syllables, 0 simplified, 0 to check")
     expect cues() == "M:2 A:8 M:2 E:10 M:2 O:2 A:8 F:2 A:12"
     expect sheet()[1..] == [
@@ -90,10 +41,11 @@ test "carried and Latin openings move, a glide lands on the beat, and frame 0 st
 
 test "each singer moves just the openings that they show" with scenarios {
   with_tool(() => {
-    expect sing("line all\n0.5 1 아\n1 1.5 나\n", "--hold 3 --anticipate", duet) == summary("""
-      mina: 36 frames, 2 syllables, 0 simplified, 0 to check
-      joon: 36 frames, 2 syllables, 0 simplified, 0 to check
-      """)
+    expect sing("line all\n0.5 1 아\n1 1.5 나\n", "--hold 3 --anticipate", cast: duet)
+      == summary("""
+        mina: 36 frames, 2 syllables, 0 simplified, 0 to check
+        joon: 36 frames, 2 syllables, 0 simplified, 0 to check
+        """)
     expect cues() == "rest:12 A:9 N:3 A:12" and cues("joon") == "idle:12 A:24"
   })
 }
@@ -101,10 +53,11 @@ test "each singer moves just the openings that they show" with scenarios {
 test "a syllable that only had its closure gains its vowel" with scenarios {
   with_tool(() => {
     song = "line mina\n0 1 아\n1 1.01 바\n"
-    expect sing(song) == summary("mina: 24 frames, 2 syllables, 0 simplified, 0 to check")
+    expect sing(song, "--anticipate")
+      == summary("mina: 24 frames, 2 syllables, 0 simplified, 0 to check")
     expect cues() == "A:22 M:1 A:1"
     expect sheet().last() == "22-23 바 바 ㅂ ㅏ M:1 A:1 starts a frame early"
-    expect sing(song, "") == summary("mina: 24 frames, 2 syllables, 1 simplified, 1 to check")
+    expect sing(song) == summary("mina: 24 frames, 2 syllables, 1 simplified, 1 to check")
     expect cues() == "A:23 M:1"
   })
 }

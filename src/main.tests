@@ -1,30 +1,33 @@
-// These tests run the real main on a simulated machine.
-import server/scenarios { CommandResult, check_concurrent, read_file, run_command, write_file }
+// The command as a whole: what it saves and prints, and what it leaves alone when it fails.
+import server/scenarios { check_concurrent, read_file, run_command, write_file }
+import ./command { cues, refusal, saved, sing, summary, with_tool }
 import ./model { Settings }
 import ./samples { Sample, Singer }
 import ./spellings
 
 const example_table: Str = embed "../example/mouths.txt"
 const example_rules: Str = embed "../example/rules.txt"
-const duet = "character mina\nshapes rest M A E\nrest rest\ncharacter 준\nshapes a,b O\nrest a,b\n"
+
+const characters =
+  "character mina\nshapes rest M A E\nrest rest\ncharacter 준\nshapes a,b O\nrest a,b\n"
+
 const lyrics = "length 1.5\nline mina\n0.25 0.5 밤\n0.5 1 에\nline 준\n1 1.25 오\n"
+
+const files: List<(Str, Str)> = [
+  ("song", lyrics),
+  ("mouths", example_table),
+  ("cast", characters),
+  ("rules", example_rules),
+]
+
 const inputs = "song --mouths mouths --cast cast --rules rules"
 
 const outputs: List<Text> = [
   "out/mina.cues.csv", "out/mina.review.txt", "out/준.cues.csv", "out/준.review.txt",
 ]
 
-fn with_tool(scene: fn()) {
-  files = [("song", lyrics), ("mouths", example_table), ("cast", duet), ("rules", example_rules)]
-  scenarios.run(main, autostart: false, files: files.map(x => (x.0, x.1.bytes)), scene)
-}
-
-fn refusal(exit_code: Int, message: Str) -> CommandResult {
-  CommandResult { exit_code, stderr: "mouthcues: {message}\n" }
-}
-
 test "each singer gets a cue file with a row for every frame" with scenarios {
-  with_tool(() => {
+  with_tool(files, () => {
     expect run_command("{inputs} -o out --fps 4").exit_code == 0
     expect read_file("out/mina.cues.csv") == """
       frame,seconds,shape
@@ -50,46 +53,37 @@ test "each singer gets a cue file with a row for every frame" with scenarios {
 }
 
 test "each singer gets a review sheet, whose summary is printed" with scenarios {
-  with_tool(() => {
+  with_tool(files, () => {
     mina = "6 frames, 2 syllables, 1 simplified, 1 to check"
     joon = "6 frames, 1 syllable, 0 simplified, 0 to check"
-    expect run_command("{inputs} -o out --fps 4")
-      == CommandResult { stdout: "mina: {mina}\n준: {joon}\n" }
+    expect run_command("{inputs} -o out --fps 4") == summary("mina: {mina}\n준: {joon}")
     expect scenarios.holds(read_file("out/mina.review.txt"), "for mina\n{mina}\n")
     expect scenarios.holds(read_file("out/준.review.txt"), "for 준\n{joon}\n")
   })
 }
 
-fn shapes_in(path: Str) -> Text {
-  rows = (read_file(path) else panic("it was saved")).lines()
-  rows[1..]
-    .map(row => row.split(',').last() else panic("a row has cells"))
-    .join("")
-    .replace("rest", ".")
-}
-
 test "the options choose the rules and the hold" with scenarios {
-  with_tool(() => {
+  with_tool(files, () => {
     (options, expected) = each(
-      ("--rules rules", "......MMAAAAMMEEEEEEEEEE............"),
-      ("--rules rules --hold 3", "......MMMAAAMMMEEEEEEEEE............"),
-      ("", "......MMAAMMEEEEEEEEEEEE............"),
+      ("--rules rules", "rest:6 M:2 A:4 M:2 E:10 rest:12"),
+      ("--rules rules --hold 3", "rest:6 M:3 A:3 M:3 E:9 rest:12"),
+      ("", "rest:6 M:2 A:2 M:2 E:12 rest:12"),
     )
-    expect run_command("song --mouths mouths --cast cast -o out {options}").exit_code == 0
-    expect shapes_in("out/mina.cues.csv") == expected
+    expect run_command("song --mouths mouths --cast cast -o cues {options}").exit_code == 0
+    expect cues() == expected
   })
 }
 
 test "a word list corrects a Korean word" with scenarios {
-  with_tool(() => {
+  with_tool(files, () => {
     write_file("words", "밤에 = 암메")
-    expect run_command("{inputs} --words words -o out").exit_code == 0
-    expect shapes_in("out/mina.cues.csv") == "......AAAAMMMMEEEEEEEEEE............"
+    expect run_command("{inputs} --words words -o cues").exit_code == 0
+    expect cues() == "rest:6 A:4 M:4 E:10 rest:12"
   })
 }
 
 test "a word list that's wrong, missing or in the way of the output saves nothing" with scenarios {
-  with_tool(() => {
+  with_tool(files, () => {
     write_file("twice", "밤 = 밤\n밤 = 빰")
     write_file("준.review.txt", "밤 = 빰")
     (name, expected) = each(
@@ -108,34 +102,33 @@ test "a generated song's cue files and review sheets are those of the plain mode
 ) with scenarios {
   set_time_limit(120s)
   with_tool(() => {
-    write_file("song", sample.text())
-    write_file("cast", model.cast_text)
-    write_file("rules", settings.rules_text())
-    write_file("mouths", example_table + spellings.latin_table)
-    write_file("words", sample.words_text())
     (anticipates, flag) = each((false, ""), (true, "--anticipate"))
-    options = "--words words --fps {settings.speed.text} --hold {settings.hold} {flag}"
-    outcome = run_command("{inputs} -o out {options}")
+    outcome = sing(
+      sample.text(),
+      "--fps {settings.speed.text} --hold {settings.hold} {flag}",
+      table: example_table + spellings.latin_table,
+      cast: model.cast_text,
+      words: sample.words_text(),
+      rules: settings.rules_text(),
+    )
 
-    var stdout = ""
+    var summaries = List<Text>()
     for singer in Singer.all {
       expected = model.expected(sample, singer, settings, anticipates)
-      expect read_file("out/{singer.name}.cues.csv") == expected.cue_file(settings.speed)
-      sheet = read_file("out/{singer.name}.review.txt") else panic("it was saved")
+      expect read_file("cues/{singer.name}.cues.csv") == expected.cue_file(settings.speed)
+      sheet = saved("cues/{singer.name}.review.txt")
       expect model.without_hangul(sheet) == expected.sheet
-      stdout += "{singer.name}: {expected.summary}\n"
+      summaries.push("{singer.name}: {expected.summary}")
     }
 
-    expect outcome == CommandResult { stdout }
+    expect outcome == summary(summaries.join("\n"))
   })
 }
 
-fn saved_files() -> List<Text> {
-  outputs.map(path => read_file(path) else panic("it was saved"))
-}
+fn saved_files() -> List<Text> { outputs.map(path => saved(path)) }
 
 test "a mistake is reported, and leaves the earlier files alone" with scenarios {
-  with_tool(() => {
+  with_tool(files, () => {
     expect run_command("{inputs} -o out").exit_code == 0
     before = saved_files()
     (file, text, message) = each(
@@ -151,7 +144,11 @@ test "a mistake is reported, and leaves the earlier files alone" with scenarios 
         "song:4: 준 has nothing to show for `M`, which 모 needs",
       ),
       ("cast", "\ncharacter", "cast:2: expected `character NAME`"),
-      ("cast", "{duet}character {"x".repeat(245)}", "cast:7: this name is too long for a file"),
+      (
+        "cast",
+        "{characters}character {"x".repeat(245)}",
+        "cast:7: this name is too long for a file",
+      ),
       ("mouths", "vowel a = A", "mouths:1: `a` isn't a vowel"),
       ("rules", "ㄱ ㅇ = - -", "rules:1: `-` isn't an opening"),
     )
@@ -164,7 +161,7 @@ test "a mistake is reported, and leaves the earlier files alone" with scenarios 
 }
 
 test "a wrong option or an input that can't be read exits with 2" with scenarios {
-  with_tool(() => {
+  with_tool(files, () => {
     expect run_command("{inputs} -o out --fps 0").exit_code == 2
     expect run_command("{inputs} -o out --hold 0").exit_code == 2
     expect run_command("x --mouths mouths --cast cast -o out")
@@ -173,7 +170,7 @@ test "a wrong option or an input that can't be read exits with 2" with scenarios
 }
 
 test "an input is never replaced" with scenarios {
-  with_tool(() => {
+  with_tool(files, () => {
     name = each("mina.cues.csv", "준.review.txt")
     write_file(name, lyrics)
     expect run_command("{name} --mouths mouths --cast cast -o .")
@@ -183,7 +180,7 @@ test "an input is never replaced" with scenarios {
 }
 
 test "nothing is saved if the table, the cast or the rules would be replaced" with scenarios {
-  with_tool(() => {
+  with_tool(files, () => {
     name = each("mouths", "cast", "rules")
     text = read_file(name) else panic("it's an input")
     write_file("준.review.txt", text)
@@ -195,7 +192,7 @@ test "nothing is saved if the table, the cast or the rules would be replaced" wi
 }
 
 test "output that can't be saved exits with 3" with scenarios {
-  with_tool(() => {
+  with_tool(files, () => {
     scenarios.set_disk_fault(:full)
     outcome = run_command("{inputs} -o out")
     expect outcome.exit_code == 3 and outcome.stderr.contains("not every file was saved")
@@ -203,7 +200,7 @@ test "output that can't be saved exits with 3" with scenarios {
 }
 
 test "a disk that fills up partway leaves all the earlier files alone" with scenarios {
-  with_tool(() => {
+  with_tool(files, () => {
     expect run_command("{inputs} -o out --fps 4").exit_code == 0
     before = saved_files()
 
@@ -216,7 +213,7 @@ test "a disk that fills up partway leaves all the earlier files alone" with scen
 
 test "each file is replaced whole or not at all, whenever a run is cut short" with scenarios {
   set_time_limit(120s)
-  with_tool(() => {
+  with_tool(files, () => {
     expect run_command("{inputs} -o out --fps 8").exit_code == 0
     watched = outputs[each(0..outputs.size)]
     others = outputs.filter(path => path != watched)
@@ -225,7 +222,7 @@ test "each file is replaced whole or not at all, whenever a run is cut short" wi
 }
 
 test "other files in the folder are left alone" with scenarios {
-  with_tool(() => {
+  with_tool(files, () => {
     expect run_command("{inputs} -o out").exit_code == 0
     before = read_file("out/준.cues.csv")
     write_file("cast", "character mina\nshapes M A\nrest M")
@@ -236,5 +233,5 @@ test "other files in the folder are left alone" with scenarios {
 }
 
 test "two runs at once act as if one ran after the other" with scenarios {
-  with_tool(() => check_concurrent("{inputs} -o out --fps 4", "{inputs} -o out --fps 8"))
+  with_tool(files, () => check_concurrent("{inputs} -o out --fps 4", "{inputs} -o out --fps 8"))
 }

@@ -1,42 +1,6 @@
 // The wrong mouths that the owner has reported, run through the real main.
-import server/scenarios { CommandResult, read_file, run_command, write_file }
-import ./main
-
-const mouth_table = """
-  closure M
-  opening ㅁ ㅂ ㅍ = M
-  opening ㄴ ㄷ ㄹ = N
-  opening ㅇ ㅎ = -
-  vowel ㅏ = A
-  vowel ㅓ = EO
-  vowel ㅗ = O
-  vowel ㅣ = I
-  vowel ㅑ = I A
-  vowel ㅟ = U I
-  ending ㅁ ㅂ = M
-  ending ㄴ ㄹ = N
-  ending v = F
-  """
-
-const mina = "character mina\nshapes rest M N F A EO O U I\nrest rest\n"
-
-fn with_tool(scene: fn()) { scenarios.run(main.main, autostart: false, scene) }
-
-fn sing(song: Str, options: Str = "", table: Str = mouth_table, cast: Str = mina) -> CommandResult {
-  write_file("song.txt", song)
-  write_file("mouths.txt", table)
-  write_file("cast.txt", cast)
-  run_command("song.txt --mouths mouths.txt --cast cast.txt {options} --out cues")
-}
-
-// Returns Mina's cues, as in M:2 A:4.
-fn cues() -> Text {
-  rows = (read_file("cues/mina.cues.csv") else panic("it was saved")).lines()
-  shapes = rows[1..].map(row => row.split(',').last() else panic("a row has cells"))
-  shapes.chunks_by(shape => shape).map(run => "{run[0]}:{run.size}").join(" ")
-}
-
-fn summary(text: Str) -> CommandResult { CommandResult { stdout: "{text}\n" } }
+import server/scenarios { read_file, write_file }
+import ./command { cues, duet, mina, mouth_table, refusal, sing, summary, with_tool }
 
 test "syllables that share a note get equal frames when each starts halfway through one"
     with scenarios {
@@ -52,7 +16,6 @@ test "syllables that share a note get equal frames when each starts halfway thro
 
 test "an exact share goes to the nearest frame at any rate, and in English too" with scenarios {
   with_tool(() => {
-    write_file("words.txt", "aio = 아이오")
     (times, rate, expected) = each(
       ("0.0625 0.1875", "24", "rest:2 A:1 I:1 O:1"),
       ("0 0.25", "30", "A:3 I:2 O:3"),
@@ -66,13 +29,9 @@ test "an exact share goes to the nearest frame at any rate, and in English too" 
       ("0 0.2499999", "30", "A:2 I:3 O:2"),
     )
     song = "line mina\n{times} {each("아이오", "aio")}"
-    expect sing(song, "--words words.txt --fps {rate}").exit_code == 0
+    expect sing(song, "--fps {rate}", words: "aio = 아이오").exit_code == 0
     expect cues() == expected
   })
-}
-
-fn refusal(exit_code: Int, message: Str) -> CommandResult {
-  CommandResult { exit_code, stderr: "mouthcues: {message}\n" }
 }
 
 test "a lip letter whose shape isn't a closure is a mistake, whether or not it's sung"
@@ -122,14 +81,12 @@ test "an option that's given twice is refused by name, and nothing is saved" wit
 
 test "a backward apostrophe belongs to its word, but a quotation mark doesn't" with scenarios {
   with_tool(() => {
-    write_file("words.txt", "we'll = 위 일\nlove = 러v\n{each("well = 아 오\n", "")}")
-    expect sing("line mina\n0 0.5 we-\n0.5 1 ‘ll\n1 2 ‘love’\n", "--words words.txt")
+    list = "we'll = 위 일\nlove = 러v\n{each("well = 아 오\n", "")}"
+    expect sing("line mina\n0 0.5 we-\n0.5 1 ‘ll\n1 2 ‘love’\n", words: list)
       == summary("mina: 48 frames, 3 syllables, 0 simplified, 0 to check")
     expect cues() == "U:2 I:20 N:4 EO:20 F:2"
   })
 }
-
-const duet = "{mina}character joon\nshapes idle M A O\nrest idle\n"
 
 test "a singer rests through a whole other line, but not through one that only overlaps the gap"
     with scenarios {
