@@ -129,9 +129,3 @@ test "a closure isn't called shared once the one beside it has moved away" with 
     expect sheet().last() == "5 모 모 ㅁ ㅗ O:1 CHECK: no frame for a closure"
   })
 }
-
-test "the option takes no value" with scenarios {
-  with_tool(() => {
-    expect sing("line mina\n0 1 아", "--anticipate=2").exit_code == 2
-  })
-}

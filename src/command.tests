@@ -75,6 +75,13 @@ pub fn sheet() -> List<Text> {
     .map(line => line.words().list().join(" "))
 }
 
+// Returns the written, sung and letters columns of the listed rows on Mina's review sheet.
+pub fn listed_rows() -> List<Text> {
+  saved("cues/mina.review.txt").lines().filter(row => row.contains("listed")).map(row => {
+    row.words().list()[1..].filter(cell => not cell.has(':') and cell != "listed").join(" ")
+  })
+}
+
 pub fn summary(text: Str) -> CommandResult { CommandResult { stdout: "{text}\n" } }
 
 pub fn refusal(exit_code: Int, message: Str) -> CommandResult {

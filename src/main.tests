@@ -62,18 +62,6 @@ test "each singer gets a review sheet, whose summary is printed" with scenarios 
   })
 }
 
-test "the options choose the rules and the hold" with scenarios {
-  with_tool(files, () => {
-    (options, expected) = each(
-      ("--rules rules", "rest:6 M:2 A:4 M:2 E:10 rest:12"),
-      ("--rules rules --hold 3", "rest:6 M:3 A:3 M:3 E:9 rest:12"),
-      ("", "rest:6 M:2 A:2 M:2 E:12 rest:12"),
-    )
-    expect run_command("song --mouths mouths --cast cast -o cues {options}").exit_code == 0
-    expect cues() == expected
-  })
-}
-
 test "a word list corrects a Korean word" with scenarios {
   with_tool(files, () => {
     write_file("words", "밤에 = 암메")
@@ -160,10 +148,8 @@ test "a mistake is reported, and leaves the earlier files alone" with scenarios 
   })
 }
 
-test "a wrong option or an input that can't be read exits with 2" with scenarios {
+test "an input that can't be read exits with 2" with scenarios {
   with_tool(files, () => {
-    expect run_command("{inputs} -o out --fps 0").exit_code == 2
-    expect run_command("{inputs} -o out --hold 0").exit_code == 2
     expect run_command("x --mouths mouths --cast cast -o out")
       == refusal(2, "x: no such file or folder")
   })

@@ -1,3 +1,5 @@
+import server/scenarios { read_file }
+import ./command { cues, mina, mouth_table, refusal, sing, summary, with_tool }
 import ./source { problem_in }
 
 const example: Str = embed "../example/mouths.txt"
@@ -76,4 +78,26 @@ test "a lip letter without a closure is reported after the table's other mistake
   expect problem_in(read, "{typos}closure M\nvowel ㅏ = -") == "5: a vowel needs a shape"
   expect problem_in(read, "{typos}closure M")
     == "1: the lips meet in the ending ㅍ, but no `closure` names `p`"
+}
+
+test "a lip letter whose shape isn't a closure is a mistake, whether or not it's sung"
+    with scenarios {
+  with_tool(() => {
+    typo = mouth_table.replace("ㅍ = M", "ㅍ = m")
+    expect sing("line mina\n0 1 {each("파", "아")}\n", table: typo)
+      == refusal(1, "mouths.txt:2: the lips meet in the opening ㅁ, but no `closure` names `m`")
+    expect read_file("cues/mina.cues.csv") is none
+  })
+}
+
+test "a lip letter may have a dash, or a closure that's named further down" with scenarios {
+  with_tool(() => {
+    table = mouth_table
+      .replace("ㅂ ㅍ = M", "ㅂ = M\nopening ㅍ = P")
+      .replace("ending ㅁ ㅂ = M", "ending ㅁ ㅂ = -")
+    cast = mina.replace(" M ", " M P ")
+    expect sing("line mina\n0 1 밤\n1 2 파\n", table: "{table}\nclosure P\n", cast: cast)
+      == summary("mina: 48 frames, 2 syllables, 0 simplified, 0 to check")
+    expect cues() == "M:2 A:22 P:2 A:22"
+  })
 }

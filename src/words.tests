@@ -1,3 +1,5 @@
+import server/scenarios { read_file }
+import ./command { duet, listed_rows, refusal, sing, summary, with_tool }
 import ./source { problem_in }
 
 fn spelled(list: Str, word: Str) -> Text? {
@@ -86,4 +88,69 @@ test "each other mistake is reported with its line" {
   expect problem_in(read, statement) == "1: expected a word, as in `baby = 베이 비`"
   expect problem_in(read, "맛없어 = 마덥") == "1: `맛없어` has 3 syllables, but its spelling has 2"
   expect problem_in(read, "맛 = 마 스") == "1: `맛` has 1 syllable, but its spelling has 2"
+}
+
+// The rest of these run the real main.
+const usual_words = "baby = 베이 비\nlove = 러v\nforever = f오 레 v어\n맛없어 = 마덥써\n"
+
+test "a Latin consonant can be dropped or left out, and is only needed if it's sung"
+    with scenarios {
+  with_tool(() => {
+    words = "{usual_words}i'm = 아임\n2 = 도\nthink = th잉k\n"
+    expect sing("line all\n0 0.375 forever\n0.5 1.5 I’m 2\n", cast: duet, words: words)
+      == summary("""
+        mina: 36 frames, 6 syllables, 3 simplified, 0 to check
+        joon: 36 frames, 6 syllables, 0 simplified, 0 to check
+        """)
+    expect sing("line all\n0 1 think\n", cast: duet, words: words)
+      == refusal(1, "song.txt:2: the mouth table lacks the opening th, which th이k needs")
+  })
+}
+
+test "the earliest and longest Korean word is sung as it's spelled" with scenarios {
+  with_tool(() => {
+    words = "맛 = 카\n없어나 = 카카카\n맛없어 = 마덥써\n마 = 카\n"
+    rules = "ㅅ ㅇ = - ㅅ\nㅄ ㅇ = ㅂ ㅆ\nㅁ ㅇ = - ㅁ\n"
+    expect sing("line mina\n0 0.5 맛\n0.5 1 없\n1 1.5 어 나\n", words: words, rules: rules)
+      == summary("mina: 36 frames, 4 syllables, 0 simplified, 0 to check")
+    expect listed_rows() == ["맛 마 ㅁ ㅏ", "없 덥 ㄷ ㅓ ㅂ", "어 써 ㅆ ㅓ"]
+  })
+}
+
+test "endings are carried at a word's edges, unless a Latin letter is there" with scenarios {
+  with_tool(() => {
+    song = "line mina\n0 0.5 멋\n0.5 1 it\n1 1.5 아\n"
+      + "line mina\n2 3 any\nline mina\n4 4.5 난\n4.5 5 far\n"
+    expect sing(
+      song,
+      words: "it = 잇\nany = 엔 이\nfar = f아\n",
+      rules: "ㅅ ㅇ = - ㄷ\nㄴ ㅇ = - ㅋ\n",
+    ) == summary("mina: 120 frames, 7 syllables, 0 simplified, 0 to check")
+    expect listed_rows() == ["it 디 ㄷ ㅣ", "any 엔 ㅇ ㅔ ㄴ", "any 이 ㅇ ㅣ", "far f아 f ㅏ"]
+  })
+}
+
+test "a mistake in a word names it, and nothing is saved" with scenarios {
+  with_tool(() => {
+    (song, words, message) = each(
+      (
+        "line mina\n0 1 tonight\n1 2 love\n2 3 tonight\nline mina\n4 5 dancing\n",
+        usual_words,
+        "song.txt: these English words need a spelling in --words: "
+          + "`tonight` (line 2), `dancing` (line 6)",
+      ),
+      (
+        "line mina\n0 1 for-\n1 2 ever\n",
+        usual_words,
+        "song.txt:2: `forever` is split over 2 notes, but its spelling has 3 parts",
+      ),
+      (
+        "line mina\n0 1 love\n",
+        "love = 러v\n맛없어 = 마덥\n",
+        "words.txt:2: `맛없어` has 3 syllables, but its spelling has 2",
+      ),
+    )
+    expect sing(song, words: words) == refusal(1, message)
+    expect read_file("cues/mina.cues.csv") is none
+  })
 }
