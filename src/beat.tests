@@ -129,3 +129,11 @@ test "a closure isn't called shared once the one beside it has moved away" with 
     expect sheet().last() == "5 모 모 ㅁ ㅗ O:1 CHECK: no frame for a closure"
   })
 }
+
+test "a closure that's no longer shared is counted among those to check" with scenarios {
+  with_tool(() => {
+    expect sing("line mina\n0 1 오\nline mina\n1 1.08 마모\n", "--anticipate")
+      == summary("mina: 26 frames, 3 syllables, 1 simplified, 1 to check")
+    expect cues() == "O:23 M:1 A:1 O:1"
+  })
+}

@@ -1,3 +1,5 @@
+import server/scenarios
+import ./command { refusal, sing, with_tool }
 import ./source { problem_in }
 import ./words
 
@@ -81,4 +83,11 @@ test "each mistake is reported with its line" {
   expect problem_in(read, "ㅂ ㅇ = - v") == "1: `v` isn't an opening"
   expect problem_in(read, "ㄱ 인 = - ㄱ") == "1: write `인` without its ending"
   expect problem_in(read, "ㄱ ㅇ = - ㄱ\nㄱ ㅇ = ㄱ ㅇ") == "2: there's already a rule for `ㄱ ㅇ`"
+}
+
+test "the table needs the letter that a rule gives" with scenarios {
+  with_tool(() => {
+    expect sing("line mina\n0 1 같\n1 2 이\n", rules: "ㅌ ㅇ = - ㅌ\nㅌ 이 = - ㅊ\n")
+      == refusal(1, "song.txt:3: the mouth table lacks the opening ㅊ, which 치 needs")
+  })
 }

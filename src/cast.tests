@@ -1,3 +1,5 @@
+import server/scenarios
+import ./command { cues, mouth_table, sing, summary, with_tool }
 import ./source { problem_in }
 
 const example_cast: Str = embed "../example/cast.txt"
@@ -74,4 +76,18 @@ test "each mistake is reported with its line" {
   expect problem_in(read, "{start}show A A = X") == "4: `A` is shown twice"
   expect problem_in(read, "{start}character A\nshapes X\nrest X")
     == "4: there's already a character called `A`"
+}
+
+test "a mascot sings with substitutes, in drawings of its own" with scenarios {
+  with_tool(() => {
+    table = mouth_table.replace("ㅘ = O A", "ㅘ = U A") + "\nsubstitute EO = O A\nsubstitute U = O"
+    bori = "character bori\nshapes shut open round\nrest shut\n"
+      + "show M = shut\nshow A I = open\nshow O = round\n"
+    song = "line bori\n0 0.25 넘\n0.25 0.375 와\n"
+    expect sing(song, table: table, cast: bori + command.mina) == summary("""
+      bori: 9 frames, 2 syllables, 1 simplified, 0 to check
+      mina: 9 frames, 0 syllables, 0 simplified, 0 to check
+      """)
+    expect cues("bori") == "round:4 shut:2 open:3"
+  })
 }

@@ -28,3 +28,13 @@ test "a backward apostrophe belongs to its word, but a quotation mark doesn't" w
     expect cues() == "U:2 I:20 N:4 EO:20 F:2"
   })
 }
+
+test "a word is split over three notes, with apostrophes on both sides of the middle"
+    with scenarios {
+  with_tool(() => {
+    song = "line mina\n0 1 오 Rock-\n1 2 ‘n’-\n2 3 roll 아\n"
+    expect sing(song, words: "rock'n'roll = 로 엔 롤\n")
+      == summary("mina: 72 frames, 5 syllables, 0 simplified, 0 to check")
+    expect cues() == "O:12 N:2 O:10 E:22 N:4 O:8 N:2 A:12"
+  })
+}

@@ -101,3 +101,12 @@ test "a lip letter may have a dash, or a closure that's named further down" with
     expect cues() == "M:2 A:22 P:2 A:22"
   })
 }
+
+test "a lip letter without a closure is reported before a letter that the table lacks"
+    with scenarios {
+  with_tool(() => {
+    typo = mouth_table.replace("ending ㅁ ㅂ = M", "ending ㅁ ㅂ = m")
+    expect sing("line mina\n0 1 카\n", table: typo)
+      == refusal(1, "mouths.txt:12: the lips meet in the ending ㅁ, but no `closure` names `m`")
+  })
+}

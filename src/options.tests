@@ -1,6 +1,6 @@
 // The command's options, run through the real main.
 import server/scenarios { read_file, write_file }
-import ./command { cues, sing, with_tool }
+import ./command { cues, sing, summary, with_tool }
 
 const example_table: Str = embed "../example/mouths.txt"
 const example_rules: Str = embed "../example/rules.txt"
@@ -15,6 +15,14 @@ test "the options choose the rules and the hold" with scenarios {
     )
     expect sing(song, options, table: example_table).exit_code == 0
     expect cues() == expected
+  })
+}
+
+test "a television rate keeps time to the end of a long song" with scenarios {
+  with_tool(() => {
+    expect sing("length 10:00\nline mina\n9:58 9:59 밤 # the last word\n", "--fps 23.98")
+      == summary("mina: 14,386 frames, 1 syllable, 0 simplified, 0 to check")
+    expect cues() == "rest:14338 M:2 A:20 M:2 rest:24"
   })
 }
 

@@ -1,3 +1,5 @@
+import server/scenarios
+import ./command { refusal, with_tool }
 import ./source { problem_in }
 
 const example_table: Str = embed "../example/mouths.txt"
@@ -83,6 +85,13 @@ test "a singer's lines may touch, but not overlap around someone else's" {
   overlap = "5: a is still singing another line when this one starts"
   expect problem_in(performed, "line a\n0 9 아\nline b\n1 2 오\nline a\n3 4 이") == overlap
   expect problem_in(performed, "line a\n0 1 아\nline b\n0 2 오\nline a\n0 1 이") == overlap
+}
+
+test "a line for everyone can't start while one of them is singing" with scenarios {
+  with_tool(() => {
+    expect command.sing("line mina\n0 2 아\nline all\n1 3 오\n")
+      == refusal(1, "song.txt:3: mina is still singing another line when this one starts")
+  })
 }
 
 test "each mistake is reported with its line" {

@@ -1,3 +1,6 @@
+import server/scenarios
+import ./command { cues, sing, summary, with_tool }
+
 // Places a line at one frame a second, so that its times read as frames.
 fn placed(notes: Str, needs: [Size]) -> Text {
   line = song.read("line a\n{notes}").lines[0]
@@ -16,6 +19,14 @@ test "a short syllable borrows from the one before it, and then from the one aft
 
 test "a syllable that falls between two frames borrows no more than one from each side" {
   expect placed("0 5 아\n5 5.2 밤\n5.2 9 아", [1, 3, 1]) == "0-4 4-6 6-9"
+}
+
+test "a syllable with one frame borrows one from each side, for its two closures" with scenarios {
+  with_tool(() => {
+    expect sing("line mina\n0 1 아\n1 1.04 밤\n1.04 2 오\n")
+      == summary("mina: 48 frames, 3 syllables, 0 simplified, 0 to check")
+    expect cues() == "A:23 M:1 A:1 M:1 O:22"
+  })
 }
 
 test "a neighbor with one frame to spare lends it only once" {
