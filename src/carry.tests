@@ -1,12 +1,13 @@
 import server/scenarios
 import ./command { refusal, sing, with_tool }
+import ./song_file
 import ./source { problem_in }
 import ./words
 
 const standard: Str = embed "../example/rules.txt"
 
 fn sung(rules: Str, notes: Str, list: Str = "") -> Text {
-  line = song.read("line a\n{notes}", words.read(list)).lines[0]
+  line = song_file.read("line a\n{notes}", words.read(list)).lines[0]
   read(rules).apply(line.syllables).map(letters => letters.joined()).join("")
 }
 

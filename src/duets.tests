@@ -6,7 +6,7 @@ import ./cast
 import ./cues
 import ./mouths
 import ./perform { Style }
-import ./song
+import ./song_file
 import ./timing
 
 const example_table: Str = embed "../example/mouths.txt"
@@ -88,7 +88,7 @@ fn song_text(notes: [Timed]) -> Text {
 fn cued(notes: [Timed], singer: Singer, speed: Speed, hold: SmallHold) -> Text {
   rate = timing.read_rate(speed.text) else panic("it's a rate")
   style = Style { table: mouths.read(example_table), rules: Rules.empty(), rate, hold }
-  performances = perform.by_cast(song.read(song_text(notes)), cast.read(duet), style)
+  performances = perform.by_cast(song_file.read(song_text(notes)), cast.read(duet), style)
   var file = List<u8>()
   cues.write(performances[if singer is :a { 0 } else { 1 }], rate, bytes => file.extend(bytes))
 

@@ -12,6 +12,7 @@ import ./mouths
 import ./perform { Performance, Style }
 import ./review { Review }
 import ./song { Song }
+import ./song_file
 import ./source { Problem }
 import ./timing { Rate }
 import ./words { Words }
@@ -91,7 +92,7 @@ fn run(options: Options) {
     Words.empty()
   }
 
-  lyrics = load(options.song, text => song.read(text, word_list))
+  lyrics = load(options.song, text => song_file.read(text, word_list))
   characters = load(options.cast, text => cast.read(text))
   style = Style {
     table: load(options.mouths, text => mouths.read(text)),

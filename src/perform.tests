@@ -1,5 +1,6 @@
 import server/scenarios
 import ./command { refusal, with_tool }
+import ./song_file
 import ./source { problem_in }
 
 const example_table: Str = embed "../example/mouths.txt"
@@ -25,7 +26,7 @@ fn performed(lyrics: Str, table: Str = example_table, characters: Str = duet) ->
     hold: 2,
   }
 
-  by_cast(song.read(lyrics), cast.read(characters), style).map(performance => {
+  by_cast(song_file.read(lyrics), cast.read(characters), style).map(performance => {
     performance.frames.map(drawing => performance.character.drawings[drawing]).join("")
   })
 }

@@ -1,5 +1,6 @@
 import ./carry
 import ./mouths
+import ./song_file
 import ./words
 
 const example_table: Str = embed "../example/mouths.txt"
@@ -15,7 +16,7 @@ fn sheet_for(lyrics: Str, characters: Str = duet, list: Str = "") -> Text {
     hold: 2,
   }
 
-  whole_song = song.read(lyrics, words.read(list))
+  whole_song = song_file.read(lyrics, words.read(list))
   performances = perform.by_cast(whole_song, cast.read(characters), style)
   Review(performances[0], style).sheet(whole_song)
 }

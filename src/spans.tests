@@ -1,9 +1,10 @@
 import server/scenarios
 import ./command { cues, sing, summary, with_tool }
+import ./song_file
 
 // Places a line at one frame a second, so that its times read as frames.
 fn placed(notes: Str, needs: [Size]) -> Text {
-  line = song.read("line a\n{notes}").lines[0]
+  line = song_file.read("line a\n{notes}").lines[0]
   spans = place(line, needs, Rate { frames: 1, seconds: 1 })
   spans.map(span => "{span.start}-{span.end}").join(" ")
 }
@@ -60,7 +61,7 @@ test "each exactly equal share of a note starts and ends on the nearest frames" 
   length = Int(to_middle * count / (2 * frames * index)) + nudge
 
   note = "{as_seconds(start)} {as_seconds(start + length)} {"아".repeat(count)}"
-  for i, syllable in song.read("line a\n{note}").lines[0].syllables {
+  for i, syllable in song_file.read("line a\n{note}").lines[0].syllables {
     Span { start: first, end } = nearest(syllable, rate)
     for (shares, frame) in [(i, first), (i + 1, end)] {
       // A frame lasts `microseconds * count` of these units.

@@ -1,5 +1,6 @@
 import server/scenarios { read_file }
 import ./command { duet, listed_rows, refusal, sing, summary, with_tool }
+import ./song_file
 import ./source { problem_in }
 
 fn spelled(list: Str, word: Str) -> Text? {
@@ -10,7 +11,7 @@ fn spelled(list: Str, word: Str) -> Text? {
 
 // Returns a song's lines before any ending is carried, with a + before each listed word.
 fn respelled(list: Str, notes: Str) -> Text {
-  lines = song.read("line a\n{notes}", read(list)).lines.map(line => {
+  lines = song_file.read("line a\n{notes}", read(list)).lines.map(line => {
     line.syllables.map(s => "{if s.origin is :starts_word { "+" } else { "" }}{s.letters.joined()}")
   })
 
@@ -62,7 +63,7 @@ test "a spelling isn't looked up again" {
 }
 
 test "each syllable of a Korean word keeps its own time" {
-  line = song.read("line a\n0 1 맛\n1 5 없어", read("맛없어 = 마덥 써")).lines[0]
+  line = song_file.read("line a\n0 1 맛\n1 5 없어", read("맛없어 = 마덥 써")).lines[0]
   expect line.syllables.map(syllable => syllable.end.whole / 1_000_000) == [1, 3, 5]
 }
 

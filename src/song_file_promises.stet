@@ -1,5 +1,6 @@
-// What a song's times have to be, in the terms that song's claims use. None of this is ever run.
-part of song
+// What a song's times have to be, in the terms that song_file's claims use. None of this is ever
+// run.
+part of song_file
 
 // These three go by the times as they're written, and count a `-` as a note.
 spec fn time_in(note: Statement, word: Int) -> Time? { timing.read_time(try note.words.get(word)) }
@@ -15,8 +16,8 @@ spec fn lies_between(notes: [Statement], from: Time, to: Time) -> Bool {
     and from <= start < end <= to
 }
 
-spec fn Syllable.avoids(self, from: Time, to: Time) -> Bool {
-  @end.is_at_or_before(Instant.of(from)) or Instant.of(to).is_at_or_before(@start)
+spec fn avoids(syllable: Syllable, from: Time, to: Time) -> Bool {
+  syllable.end.is_at_or_before(Instant.of(from)) or Instant.of(to).is_at_or_before(syllable.start)
 }
 
 // Whether the notes keep out of each gap that has one of the lines in it, and go on after it.
