@@ -2,16 +2,15 @@
 part song_file_promises
 
 import ./extents { Extent, Extents }
-import ./lyrics { Spelled, Token }
+import ./lyrics { Token }
+import ./notes { Note }
+import ./sharing
 import ./song { Line, Song, Syllable }
 import ./source { Problem, Section, Statement }
 import ./timing { Instant, Time }
 import ./words { Words }
 
 const default_legato: Time = timing.second / 10
-
-// Its last syllable lasts `until` the end of any holds, and of a gap that's sung through.
-data Note { start: Time, end: Time, until: Time, line_number: Size } where start < end <= until
 
 // A line whose words have yet to be looked up.
 data Draft { heading: Statement, notes: List<Note>, tokens: List<Token> }
@@ -185,67 +184,6 @@ fn Draft.line(self, words: Words) -> Line {
     }
   }
 
-  syllables = words.respell_korean(share_notes(@notes, lyrics.spell(@tokens, words)))
+  syllables = words.respell_korean(sharing.share_notes(@notes, lyrics.spell(@tokens, words)))
   Line { singers: copy @heading.words[1..], syllables, line_number: @heading.line_number }
-}
-
-// Several syllables on one note share it equally.
-fn share_notes(notes: [Note], spelled: [Spelled]) -> List<Syllable> {
-  claim result.size == spelled.size
-  claim every i, syllable in spelled {
-    result[i].written == syllable.written
-      and result[i].letters == syllable.letters
-      and result[i].origin == syllable.origin
-      and syllable.note < notes.size
-      and notes[syllable.note].has(result[i])
-  }
-
-  // The shares are exactly equal. Only the last goes on through any holds.
-  claim every i, syllable in spelled {
-    index = spelled[..i].count(other => other.note == syllable.note)
-    count = spelled.count(other => other.note == syllable.note)
-    notes[syllable.note].is_share(index, count, result[i].start, result[i].end)
-  }
-
-  var counts = List.filled(notes.size, Size(0)), shared = List.filled(notes.size, Size(0))
-  for i, syllable in spelled {
-    invariant every note in 0..notes.size {
-      counts[note] == spelled[..i].count(other => other.note == note)
-    }
-
-    counts[syllable.note] += 1
-  }
-
-  var syllables = List<Syllable>()
-  for i, Spelled { written, letters, origin, note } in spelled {
-    invariant every at in 0..notes.size {
-      shared[at] == spelled[..i].count(other => other.note == at)
-    }
-
-    (start, end) = notes[note].share(shared[note], counts[note])
-    syllables.push(Syllable {
-      written,
-      letters,
-      origin,
-      start,
-      end,
-      line_number: notes[note].line_number,
-    })
-
-    shared[note] += 1
-  }
-
-  syllables
-}
-
-// Returns when one of the note's `count` syllables starts and ends.
-fn Note.share(self, index: Size, count: Size) -> (Instant, Instant) {
-  require index < count
-  claim Instant.of(@start).is_at_or_before(result.0)
-  claim result.1.is_at_or_before(Instant.of(@until))
-  claim @is_share(index, count, result.0, result.1)
-
-  start = Instant.between(@start, @end, index, count)
-  if index + 1 == count { return (start, Instant.of(@until)) }
-  (start, Instant.between(@start, @end, index + 1, count))
 }

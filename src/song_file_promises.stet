@@ -30,12 +30,3 @@ spec fn leave_gaps(notes: [Note], written: [Statement], lines: Extents) -> Bool 
     }
   }
 }
-
-spec fn Note.has(self, syllable: Syllable) -> Bool { syllable.lies_within(@start, @until) }
-
-// Whether these are the start and the end of one of the note's `count` syllables.
-spec fn Note.is_share(self, index: Int, count: Int, start: Instant, end: Instant) -> Bool {
-  if not start.is_at(@start * count + (@end - @start) * index, count) { return false }
-  if index + 1 == count { return end == Instant.of(@until) }
-  end.is_at(@start * count + (@end - @start) * (index + 1), count)
-}
