@@ -52,6 +52,10 @@ pub fn Syllable.lies_within(self, from: Time, to: Time) -> Bool {
   Instant.of(from).is_at_or_before(@start) and @end.is_at_or_before(Instant.of(to))
 }
 
+pub spec fn Syllable.avoids(self, from: Time, to: Time) -> Bool {
+  @end.is_at_or_before(Instant.of(from)) or Instant.of(to).is_at_or_before(@start)
+}
+
 pub fn Line.start(self) -> Time {
   claim every syllable in @syllables { Instant.of(result).is_at_or_before(syllable.start) }
   claim any syllable in @syllables { Instant.of(result) == syllable.start }

@@ -1,5 +1,7 @@
 import ./samples { Gap, Legato, Sample, Singer, ticks }
+import ./song { Syllable }
 import ./source { problem_in }
+import ./timing { Instant }
 
 const list = "baby = 베이 비\nlove = 러v\nforever = f오 레 v어\ni'm = 아임\n2 = 투\n러 = 카"
 

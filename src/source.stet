@@ -23,6 +23,10 @@ pub fn Statement.letter(self, word: Str, place: Place) -> Char {
   fail @problem("`{word}` isn't {place.noun}")
 }
 
+pub fn Statement.not_a_time(self, word: Str) -> Problem {
+  @problem("`{word}` isn't a time of up to 24 hours, such as 62.5 or 1:02.5")
+}
+
 // Leaves out blank lines and comments. In a file that `names_shapes`, a # in the middle of a word
 // is part of a name, such as mouth#1. Any other starts a comment.
 pub fn statements(text: Str, names_shapes: Bool = false) -> List<Statement> {
