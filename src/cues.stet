@@ -1,7 +1,7 @@
 // Writes a singer's cue file, which is CSV with a row for every frame.
 import csv
 import ./perform { Performance }
-import ./timing { Rate }
+import ./timing { Microseconds, Rate }
 
 pub fn write<E>(performance: Performance, rate: Rate, add: fn([u8]) fails E) {
   // The rows are the frames, in order, each with its own time and drawing. So the times don't
@@ -23,8 +23,7 @@ pub fn write<E>(performance: Performance, rate: Rate, add: fn([u8]) fails E) {
   }
 }
 
-// `start` is in microseconds.
-fn write_cue(edit writer: csv.Writer, frame: Size, start: Size, shape: Str) {
+fn write_cue(edit writer: csv.Writer, frame: Size, start: Microseconds, shape: Str) {
   writer.write_cell("{frame}")
   writer.write_cell(timing.seconds_text(start))
   writer.write_cell(shape)

@@ -10,7 +10,7 @@ import ./poses { MissingDrawing, Poses }
 import ./song { Line, Song, Syllable }
 import ./source { Problem }
 import ./spans { Span }
-import ./timing { Frame, Rate, Time }
+import ./timing { Frame, Instant, Rate, Time }
 
 // What the whole cast has in common, besides the song.
 pub data Style { table: Table, rules: Rules, rate: Rate, hold: Hold }
@@ -85,42 +85,44 @@ fn by_character(song: Song, character: Character, style: Style) -> Performance {
   claim if succeeds { are_in_order(result.fitted) and are_as_shared(result.fitted) }
   claim if succeeds { result.shows_syllables() } by { shown_lines_fill(result, song, style) }
 
-  var frames = List.filled(style.rate.frame_at(song.length), character.rest)
+  var frames = List.filled(style.rate.frame_at_time(song.length), character.rest)
   var fitted = List.filled(song.lines.size, List<Fitted>()), busy_until: Time = 0
   for at, line in song.lines {
     invariant busy_until == 0 or any j in 0..at {
-      song.lines[j].is_sung_by(character.name) and song.lines[j].end() == busy_until
+      song.lines[j].is_sung_by(character.name) and song.lines[j].end == busy_until
     }
 
     invariant every j, other in song.lines {
       if j < at and other.is_sung_by(character.name) {
-        other.end() <= busy_until
+        other.end <= busy_until
           and fits_line(fitted[j], other, character, style)
           and are_shown(fitted[j], frames, character, style)
-          and end_by(fitted[j], style.rate.frame_at(busy_until))
+          and end_by(fitted[j], style.rate.frame_at_time(busy_until))
       } else {
         fitted[j].is_empty()
       }
     }
 
+    invariant are_in_order(fitted)
+
     // Without this, the proof of which songs are refused is slow to find.
     invariant every j, other in song.lines {
       if j < at and other.is_sung_by(character.name) {
         can_sing(other, character, style) and every earlier in song.lines[..j] {
-          if earlier.is_sung_by(character.name) { earlier.end() <= other.start() }
+          if earlier.is_sung_by(character.name) { earlier.end <= other.start }
         }
       }
     }
 
     if not line.is_sung_by(character.name) { continue }
-    if line.start() < busy_until {
+    if line.start < busy_until {
       message = "{character.name} is still singing another line when this one starts"
       fail Problem { line_number: line.line_number, message }
     }
 
-    proof timing.frames_keep_their_order(style.rate, busy_until, line.start())
-    proof timing.frames_keep_their_order(style.rate, line.start(), line.end())
-    busy_until = line.end()
+    proof timing.frames_keep_their_order(style.rate, Instant.of(busy_until), Instant.of(line.start))
+    proof timing.frames_keep_their_order(style.rate, Instant.of(line.start), Instant.of(line.end))
+    busy_until = line.end
     fitted[at] = sing(edit frames, line, character, style)
   }
 
@@ -134,17 +136,17 @@ fn sing(edit frames: [Drawing], line: Line, character: Character, style: Style) 
     drawing == (old frames)[frame] or spans.is_sung_at(frame, line, style.rate)
   }
 
-  claim every frame in 0..min(style.rate.frame_at(line.start()), frames.size) {
+  claim every frame in 0..min(style.rate.frame_at_time(line.start), frames.size) {
     frames[frame] == (old frames)[frame]
   }
 
   claim if succeeds { fits_line(result, line, character, style) }
   claim if succeeds { are_shown(result, frames, character, style) }
-  claim if succeeds { end_by(result, style.rate.frame_at(line.end())) }
+  claim if succeeds { end_by(result, style.rate.frame_at_time(line.end)) }
   claim if succeeds {
     every i, syllable in result {
       syllable.opening is :as_shared
-        and style.rate.frame_at(line.start()) <= syllable.span.start
+        and style.rate.frame_at_time(line.start) <= syllable.span.start
         and end_by(result[..i], syllable.span.start)
     }
   }

@@ -7,7 +7,7 @@ spec fn are_owned_by(frames: [Drawing], character: Character) -> Bool {
 
 // Every frame of the song has one drawing, which the character owns.
 pub spec fn Performance.fills_song(self, song: Song, rate: Rate) -> Bool {
-  @frames.size == rate.frame_at(song.length) and are_owned_by(@frames, @character)
+  @frames.size == rate.frame_at_time(song.length) and are_owned_by(@frames, @character)
 }
 
 // The mouth only moves while one of the character's own syllables is being sung.
@@ -50,10 +50,10 @@ spec fn fits_line(fitted: [Fitted], line: Line, character: Character, style: Sty
 // A syllable comes after the one before it. If they touch, either lends a frame that the other
 // needs.
 spec fn Fitted.follows(self, before: Fitted, rate: Rate) -> Bool {
-  joint = rate.frame_nearest(@plan.written.start)
+  joint = rate.frame_at_instant(@plan.written.start)
   need_before = before.plan.poses.frames_needed()
   before.span.end <= @span.start
-    and (rate.frame_nearest(before.plan.written.end) != joint
+    and (rate.frame_at_instant(before.plan.written.end) != joint
       or spans.have_lent(before.span, need_before, @span, @plan.poses.frames_needed(), joint))
 }
 
@@ -125,7 +125,7 @@ spec fn can_perform(song: Song, character: Character, style: Style) -> Bool {
   every at, line in song.lines {
     if line.is_sung_by(character.name) {
       can_sing(line, character, style) and every earlier in song.lines[..at] {
-        if earlier.is_sung_by(character.name) { earlier.end() <= line.start() }
+        if earlier.is_sung_by(character.name) { earlier.end <= line.start }
       }
     }
   }

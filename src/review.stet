@@ -78,8 +78,8 @@ fn Review.substitutions(self) -> List<Text> {
 }
 
 fn heading(line: Line, rate: Rate) -> Text {
-  times = "{timing.seconds_text(line.start())}-{timing.seconds_text(line.end())} s"
-  span = Span { start: rate.frame_at(line.start()), end: rate.frame_at(line.end()) }
+  times = "{timing.seconds_text(line.start)}-{timing.seconds_text(line.end)} s"
+  span = spans.of_line(line, rate)
   "{times}, frames {frames_text(span)}, sung by {line.singers.join(" and ")}: {lyric_text(line)}"
 }
 

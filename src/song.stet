@@ -22,20 +22,26 @@ pub data Syllable {
   line_number: Size,
 } where start.is_at_or_before(end)
 
-// The syllables are in order, and don't overlap. The line starts and ends on a whole microsecond.
-pub data Line { singers: List<Text>, syllables: List<Syllable>, line_number: Size }
-  where syllables.size > 0,
+// A line runs from its first note's start to its last note's end, and so do its syllables, which
+// are in order and don't overlap.
+pub data Line {
+  singers: List<Text>,
+  start: Time,
+  end: Time,
+  syllables: List<Syllable>,
+  line_number: Size,
+}
+  where start < end,
+    syllables.size > 0,
+    syllables[0].start == Instant.of(start),
+    syllables[syllables.size - 1].end == Instant.of(end),
     every i in 1..syllables.size { syllables[i - 1].end.is_at_or_before(syllables[i].start) },
-    syllables[0].start.denominator == 1,
-    syllables[syllables.size - 1].end.denominator == 1,
-    every syllable in syllables {
-      syllable.lies_within(syllables[0].start.whole, syllables[syllables.size - 1].end.whole)
-    }
+    every syllable in syllables { syllable.lies_within(start, end) }
 
 // The lines are in order of their starts, and end by `length`. They may overlap, as a harmony does.
 pub data Song { length: Time, lines: List<Line> }
-  where every i in 1..lines.size { lines[i - 1].start() <= lines[i].start() },
-    every line in lines { line.end() <= length }
+  where every i in 1..lines.size { lines[i - 1].start <= lines[i].start },
+    every line in lines { line.end <= length }
 
 pub Written is Shown {
   fn text(self) -> Text {
@@ -54,20 +60,6 @@ pub fn Syllable.lies_within(self, from: Time, to: Time) -> Bool {
 
 pub spec fn Syllable.avoids(self, from: Time, to: Time) -> Bool {
   @end.is_at_or_before(Instant.of(from)) or Instant.of(to).is_at_or_before(@start)
-}
-
-pub fn Line.start(self) -> Time {
-  claim every syllable in @syllables { Instant.of(result).is_at_or_before(syllable.start) }
-  claim any syllable in @syllables { Instant.of(result) == syllable.start }
-
-  @syllables[0].start.whole
-}
-
-pub fn Line.end(self) -> Time {
-  claim every syllable in @syllables { syllable.end.is_at_or_before(Instant.of(result)) }
-  claim any syllable in @syllables { syllable.end == Instant.of(result) }
-
-  @syllables[@syllables.size - 1].end.whole
 }
 
 pub fn Line.is_sung_by(self, name: Str) -> Bool {

@@ -25,13 +25,13 @@ pub fn read(text: Str, words: Words = Words.empty()) -> Song {
   }
 
   lines = read_lines(source.sections(others, "line"), legato else default_legato, words)
-  last = lines.max_by(line => line.end())
+  last = lines.max_by(line => line.end)
     else fail Problem { line_number: none, message: "the song has no lines" }
-  if length is some(given) and given < last.end() {
+  if length is some(given) and given < last.end {
     fail Problem { line_number: last.line_number, message: "this line runs past the song's length" }
   }
 
-  Song { length: length else last.end(), lines: lines.sorted_by(line => line.start()) }
+  Song { length: length else last.end, lines: lines.sorted_by(line => line.start) }
 }
 
 fn read_setting(statement: Statement, edit setting: Time?) {
@@ -125,5 +125,11 @@ fn Draft.line(self, words: Words) -> Line {
   }
 
   syllables = words.respell_korean(sharing.share_notes(@notes, lyrics.spell(@tokens, words)))
-  Line { singers: copy @heading.words[1..], syllables, line_number: @heading.line_number }
+  Line {
+    singers: copy @heading.words[1..],
+    start: @notes[0].start,
+    end: @notes[@notes.size - 1].until,
+    syllables,
+    line_number: @heading.line_number,
+  }
 }

@@ -1,6 +1,6 @@
 // Gives each syllable of a line its frames.
 import ./song { Line, Syllable }
-import ./timing { Frame, Instant, Rate }
+import ./timing { Frame, Rate }
 
 // The frames from `start` up to, but not including, `end`.
 pub data Span { start: Frame, end: Frame } where start <= end
@@ -10,17 +10,32 @@ pub fn Span.size(self) -> Frame { @end - @start }
 // Returns the frames that are nearest to a syllable's own times.
 pub fn nearest(syllable: Syllable, rate: Rate) -> Span {
   claim never panics
-  claim result.start == rate.frame_nearest(syllable.start)
-    and result.end == rate.frame_nearest(syllable.end)
+  claim result.start == rate.frame_at_instant(syllable.start)
+    and result.end == rate.frame_at_instant(syllable.end)
 
-  proof timing.instants_keep_their_order(rate, syllable.start, syllable.end)
-  Span { start: rate.frame_nearest(syllable.start), end: rate.frame_nearest(syllable.end) }
+  proof timing.frames_keep_their_order(rate, syllable.start, syllable.end)
+  Span { start: rate.frame_at_instant(syllable.start), end: rate.frame_at_instant(syllable.end) }
+}
+
+// Returns the frames that are nearest to a line's own times.
+pub fn of_line(line: Line, rate: Rate) -> Span {
+  claim result.start == rate.frame_at_time(line.start)
+    and result.end == rate.frame_at_time(line.end)
+  claim every syllable in line.syllables {
+    result.start <= rate.frame_at_instant(syllable.start)
+      and rate.frame_at_instant(syllable.end) <= result.end
+  } by {
+    timing.frames_keep_their_order(rate, line.syllables[0].start, syllable.start)
+    timing.frames_keep_their_order(rate, syllable.end, line.syllables[line.syllables.size - 1].end)
+  }
+
+  Span { start: rate.frame_at_time(line.start), end: rate.frame_at_time(line.end) }
 }
 
 // Whether one of a line's syllables is being sung at this frame.
 pub spec fn is_sung_at(frame: Int, line: Line, rate: Rate) -> Bool {
   any syllable in line.syllables {
-    rate.frame_nearest(syllable.start) <= frame < rate.frame_nearest(syllable.end)
+    rate.frame_at_instant(syllable.start) <= frame < rate.frame_at_instant(syllable.end)
   }
 }
 
@@ -60,8 +75,8 @@ pub fn place(line: Line, needs: [Size], rate: Rate) -> List<Span> {
 
   // No syllable starts or ends more than a frame from its own time, however much is borrowed.
   claim every i, syllable in line.syllables {
-    (result[i].start - rate.frame_nearest(syllable.start)).abs() <= 1
-      and (result[i].end - rate.frame_nearest(syllable.end)).abs() <= 1
+    (result[i].start - rate.frame_at_instant(syllable.start)).abs() <= 1
+      and (result[i].end - rate.frame_at_instant(syllable.end)).abs() <= 1
   }
 
   claim every i, syllable in line.syllables {
@@ -69,14 +84,14 @@ pub fn place(line: Line, needs: [Size], rate: Rate) -> List<Span> {
   }
 
   claim every i in 1..result.size {
-    joint = rate.frame_nearest(line.syllables[i].start)
-    rate.frame_nearest(line.syllables[i - 1].end) != joint
+    joint = rate.frame_at_instant(line.syllables[i].start)
+    rate.frame_at_instant(line.syllables[i - 1].end) != joint
       or have_lent(result[i - 1], needs[i - 1], result[i], needs[i], joint)
   }
 
   // Nothing is borrowed from outside the line.
   claim every span in result {
-    rate.frame_at(line.start()) <= span.start and span.end <= rate.frame_at(line.end())
+    rate.frame_at_time(line.start) <= span.start and span.end <= rate.frame_at_time(line.end)
   }
 
   // Just the frames that are sung are given out, and none of them twice.
@@ -84,19 +99,12 @@ pub fn place(line: Line, needs: [Size], rate: Rate) -> List<Span> {
   claim every i in 1..result.size { result[i - 1].end <= result[i].start }
 
   own = line.syllables.map(syllable => nearest(syllable, rate))
-  prove every i, syllable in line.syllables {
-    rate.frame_at(line.start()) <= own[i].start and own[i].end <= rate.frame_at(line.end())
-  } by {
-    timing.instants_keep_their_order(rate, Instant.of(line.start()), syllable.start)
-    timing.instants_keep_their_order(rate, syllable.end, Instant.of(line.end()))
-  }
-
   prove every i in 1..own.size { own[i - 1].end <= own[i].start } by {
-    timing.instants_keep_their_order(rate, line.syllables[i - 1].end, line.syllables[i].start)
+    timing.frames_keep_their_order(rate, line.syllables[i - 1].end, line.syllables[i].start)
   }
 
   prove every frame: Frame { covers(own, frame) == is_sung_at(frame, line, rate) }
-  borrow(own, needs, Span { start: rate.frame_at(line.start()), end: rate.frame_at(line.end()) })
+  borrow(own, needs, of_line(line, rate))
 }
 
 // A syllable with fewer frames than it needs borrows one from each neighbor that it touches, if the

@@ -1,7 +1,13 @@
 // Times in a song, and the frames that they fall on.
 //
-// Times and rates are exact, and a frame is always worked out from the start of the song, never
-// from the note before. So there's no error to build up.
+// Two kinds of time are exact, so that rounding to a frame is the only rounding that's ever seen:
+// - A `Time` is one that's written in the song, such as a note's start or a line's end. It's read
+//   to six places, so it's a whole number of microseconds.
+// - An `Instant` is a syllable's start or end. Three syllables on a note start between two
+//   microseconds, and rounding that first could put one on the wrong frame.
+//
+// Rates are exact too, and a frame is always worked out from the start of the song, never from the
+// note before. So there's no error to build up.
 
 pub const second = 1_000_000
 const max_seconds = 24 * 60 * 60
@@ -10,9 +16,13 @@ const max_frames_per_second = 1000
 // Microseconds since the start of the song.
 pub type Time = Int where 0 <= it <= max_seconds * second
 
-// A time that may lie between two microseconds, as a third of a note does. The fraction of a
-// microsecond is in its lowest terms, so `==` tells whether two are the same time.
-pub data Instant { whole: Time, numerator: Size, denominator: Size }
+// A time that's only for printing. It may have been rounded down, as a frame's start is, so no
+// frame is ever worked out from one.
+pub type Microseconds = Size
+
+// Whole microseconds, and a fraction of one more. The fraction is in its lowest terms, so `==`
+// tells whether two instants are the same.
+pub type Instant { whole: Time, numerator: Size, denominator: Size }
   where numerator < denominator, numerator.gcd(denominator) == 1
 
 pub fn Instant.of(time: Time) -> Instant {
@@ -81,14 +91,14 @@ pub fn read_time(text: Str) -> Time? {
   Time.of(i128(try minutes.parse_digits(10)) * 60 * second + within_minute)
 }
 
-pub fn nearest_millisecond(microseconds: Size) -> Size {
+pub fn nearest_millisecond(microseconds: Microseconds) -> Size {
   claim -500 < result * 1000 - microseconds <= 500
 
   (microseconds + 500) / 1000
 }
 
 // Returns the time in seconds, to the nearest thousandth.
-pub fn seconds_text(microseconds: Size) -> Text {
+pub fn seconds_text(microseconds: Microseconds) -> Text {
   milliseconds = nearest_millisecond(microseconds)
   "{milliseconds / 1000}.{(milliseconds % 1000).zero_pad(3)}"
 }
@@ -135,8 +145,8 @@ pub Rate is FromText {
   fn read(text: Str) -> Rate? { read_rate(text) }
 }
 
-// Returns the frame whose start is nearest to `instant`. A tie goes to the later one.
-pub fn Rate.frame_nearest(self, instant: Instant) -> Frame {
+// Returns the frame whose start is nearest to `instant`. Halfway goes to the later one.
+pub fn Rate.frame_at_instant(self, instant: Instant) -> Frame {
   claim is_nearest(result, instant, self)
 
   time = i128(instant.whole) * instant.denominator + instant.numerator
@@ -144,10 +154,10 @@ pub fn Rate.frame_nearest(self, instant: Instant) -> Frame {
   Frame((2 * time * @frames + period) / (2 * period))
 }
 
-pub fn Rate.frame_at(self, time: Time) -> Frame {
+pub fn Rate.frame_at_time(self, time: Time) -> Frame {
   claim is_nearest(result, Instant.of(time), self)
 
-  @frame_nearest(Instant.of(time))
+  @frame_at_instant(Instant.of(time))
 }
 
 // Whether the frame starts no more than half a frame after the instant, and less than half a frame
@@ -159,11 +169,11 @@ pub spec fn is_nearest(frame: Int, instant: Instant, rate: Rate) -> Bool {
   (2 * frame - 1) * period <= 2 * instant.scaled() * rate.frames < (2 * frame + 1) * period
 }
 
-// Returns when a frame starts, in microseconds.
-pub fn Rate.start_of(self, frame: Frame) -> Size {
+// Returns when a frame starts, rounded down.
+pub fn Rate.start_of(self, frame: Frame) -> Microseconds {
   claim is_start_of(frame, result, self)
 
-  Size(i128(frame) * @seconds * second / @frames)
+  Microseconds(i128(frame) * @seconds * second / @frames)
 }
 
 // Whether the frame starts within this microsecond.
@@ -171,12 +181,7 @@ pub spec fn is_start_of(frame: Int, microseconds: Int, rate: Rate) -> Bool {
   microseconds * rate.frames <= frame * rate.seconds * 1_000_000 < (microseconds + 1) * rate.frames
 }
 
-pub proof fn frames_keep_their_order(rate: Rate, earlier: Time, later: Time) {
-  require earlier <= later
-  claim rate.frame_at(earlier) <= rate.frame_at(later)
-}
-
-pub proof fn instants_keep_their_order(rate: Rate, earlier: Instant, later: Instant) {
+pub proof fn frames_keep_their_order(rate: Rate, earlier: Instant, later: Instant) {
   require earlier.is_at_or_before(later)
-  claim rate.frame_nearest(earlier) <= rate.frame_nearest(later)
+  claim rate.frame_at_instant(earlier) <= rate.frame_at_instant(later)
 }

@@ -46,17 +46,18 @@ test "every rate from 1 to 1,000 is read as it's written, or as television's" (
     else panic("it's in range")
   error = (rate.frames * 1_000_000 - written * rate.seconds).abs()
   expect error == 0 or (rate.seconds == 1001 and error < 5000 * rate.seconds)
-  expect (rate.start_of(rate.frame_at(86_400 * second)) - 86_400 * second).abs() <= second / 2 + 1
+  expect (rate.start_of(rate.frame_at_time(86_400 * second)) - 86_400 * second).abs()
+    <= second / 2 + 1
 }
 
 test "what isn't a rate is refused" {
   expect read_rate(each("", "0", "0.5", "-24", "1001", "24/0", "0/0", "24/", "fast")) is none
 }
 
-expect film.frame_at(20_833) == 0
-expect film.frame_at(20_834) == 1
-expect Rate { frames: 25, seconds: 1 }.frame_at(20_000) == 1
-expect television.frame_at(10_010 * second) == 300_000
+expect film.frame_at_time(20_833) == 0
+expect film.frame_at_time(20_834) == 1
+expect Rate { frames: 25, seconds: 1 }.frame_at_time(20_000) == 1
+expect television.frame_at_time(10_010 * second) == 300_000
 
 expect seconds_text(film.start_of(1)) == "0.042"
 expect seconds_text(television.start_of(300_000)) == "10010.000"
