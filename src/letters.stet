@@ -8,9 +8,8 @@ pub data Letters { opening: Letter, vowel: Char, ending: Letter? }
 
 pub fn latin(name: Str) -> Letter { :latin(Frozen.of("{name}")) }
 
-pub fn is_latin(word: Str) -> Bool {
-  not word.is_empty() and word.bytes.all(byte => byte is 'a'..='z')
-}
+pub fn is_latin_letter(character: Char) -> Bool { character is 'a'..='z' }
+pub fn is_latin(word: Str) -> Bool { not word.is_empty() and word.chars.all(is_latin_letter) }
 
 pub Letter is Shown {
   fn text(self) -> Text {

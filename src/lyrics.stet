@@ -1,73 +1,91 @@
 // Finds the words in a line's notes, and the syllables that they're sung as.
 import unicode
-import ./english
+import ./english { Run }
 import ./hangul { Block }
 import ./letters { Letters }
 import ./song { Origin, Written }
 import ./source { Problem, Statement }
-import ./words { Words }
+import ./words { Part, Words }
 
-// A Korean block, or an English word, which may be split over several notes.
-pub data Token {
-  written: Written,
-  line_number: Size,
-  note: Size,  // Where it starts among its line's notes, not counting holds.
-  note_count: Size = 1,
-  goes_on: Bool = false,  // It ends with a hyphen so far.
-}
+// A Korean block or a whole English word. A `note` counts a line's notes, leaving out its ties.
+pub type Token = korean(block: Block, note: Size) | english(EnglishWord)
+
+// It starts on `note`, and has more than one if it's split.
+pub data EnglishWord { text: Frozen<Text>, line_number: Size, note: Size, note_count: Size }
 
 // A syllable that has yet to get its share of its note.
 pub data Spelled { written: Written, letters: Letters, origin: Origin, note: Size }
 
-// Adds what's written on a note to its line's tokens.
-pub fn add_tokens(edit tokens: List<Token>, statement: Statement, note: Size) {
+// What one note's lyric is made of. A `split` has a hyphen after it, and can only come last.
+type Piece = block(Block) | word(Run) | split(Run)
+
+// Gathers a line's tokens, a note at a time. A split word is `unfinished` until its last note.
+pub type Tokenizer { tokens: List<Token>, unfinished: EnglishWord? }
+
+pub fn Tokenizer.new() -> Tokenizer { Tokenizer { tokens: [], unfinished: none } }
+
+pub fn Tokenizer.add_lyric(edit self, statement: Statement, note: Size) {
   lyric = statement.words[2..].join(" ")
-  var found = read_lyric(statement, lyric)
-  if found.first() is some(:english(rest))
-      and edit tokens.last() is some(token)
-      and token.goes_on
-      and edit token.written is :english(word) {
-    word.edit_value(text => text.add("{english.apostrophes_before_word(lyric)}{rest.value}"))
-    token.note_count += 1
-    token.goes_on = false
-    _ = found.remove(0)
-  } else {
-    refuse_unfinished(tokens)
-    if found.is_empty() { fail statement.problem("this note has no syllable") }
-  }
-
-  for written in found {
-    tokens.push(Token { written, note, line_number: statement.line_number })
-  }
-
-  edit last = tokens[tokens.size - 1]
-  if english.apostrophes_before_split(lyric) is some(apostrophes)
-      and edit last.written is :english(word) {
-    word.edit_value(text => text.add(apostrophes))
-    last.goes_on = true
+  pieces = read_pieces(statement, lyric)
+  if pieces.first() is not some(:word(_) | :split(_)) { @refuse_unfinished() }
+  if pieces.is_empty() { fail statement.problem("this note has no syllable") }
+  for piece in pieces {
+    match piece {
+      :block(block) => @tokens.push(:korean(block, note))
+      :word(run) => @tokens.push(:english(join(@unfinished.take(), run, statement, note)))
+      :split(run) => {
+        var word = join(@unfinished.take(), run, statement, note)
+        word.add(run.after)
+        @unfinished = word
+      }
+    }
   }
 }
 
-// Fails if the last word has a hyphen, once it's known that no English follows it.
-pub fn refuse_unfinished(tokens: [Token]) {
-  if tokens.last() is some(token) and token.goes_on {
-    fail token.problem("`{token.written}-` needs English to go on with on the line's next note")
+pub fn Tokenizer.finish(take self) -> List<Token> {
+  @refuse_unfinished()
+  @tokens
+}
+
+fn Tokenizer.refuse_unfinished(self) {
+  if @unfinished is some(word) {
+    fail word.problem("`{word.text.value}-` needs English to go on with on the line's next note")
   }
 }
 
-fn Token.problem(self, message: Str) -> Problem { Problem { line_number: @line_number, message } }
+// A run goes on with the unfinished word if there is one, and otherwise starts a word.
+fn join(take unfinished: EnglishWord?, run: Run, statement: Statement, note: Size) -> EnglishWord {
+  var word = unfinished else {
+    text = Frozen.of("{run.word}")
+    return EnglishWord { text, line_number: statement.line_number, note, note_count: 1 }
+  }
 
-fn read_lyric(statement: Statement, lyric: Str) -> List<Written> {
-  var found = List<Written>(), rest = lyric
+  word.add(run.before)
+  word.add(run.word)
+  word.note_count += 1
+  word
+}
+
+fn EnglishWord.add(edit self, more: Str) { @text.edit_value(text => text.add(more)) }
+
+fn EnglishWord.problem(self, message: Str) -> Problem {
+  Problem { line_number: @line_number, message }
+}
+
+fn read_pieces(statement: Statement, lyric: Str) -> List<Piece> {
+  var pieces = List<Piece>(), rest = lyric
   while rest.chars.first() is some(character) {
-    if english.leading_word(rest) is some(word) {
-      found.push(:english(Frozen.of("{word}")))
-      rest = rest[word.size..]
+    if english.split_run(rest) is some((run, after)) {
+      if not run.word.is_empty() {
+        pieces.push(if after == "-" { :split(run) } else { :word(run) })
+      }
+
+      rest = after
       continue
     }
 
     if hangul.split(character) is some(block) {
-      found.push(:korean(block))
+      pieces.push(:block(block))
     } else if not is_unsung(character) {
       fail statement.problem("`{character}` isn't a Hangul syllable: spell the word as it's sung")
     }
@@ -75,7 +93,7 @@ fn read_lyric(statement: Statement, lyric: Str) -> List<Written> {
     rest = rest[character.utf8_size()..]
   }
 
-  found
+  pieces
 }
 
 fn is_unsung(character: Char) -> Bool {
@@ -85,7 +103,7 @@ fn is_unsung(character: Char) -> Bool {
 }
 
 spec fn Token.is_unlisted(self, words: Words) -> Bool {
-  @written is :english(word) and words.spelling_of(word.value) is none
+  self is :english(word) and words.spelling_of(word.text.value) is none
 }
 
 // The words are all named at once, so that the animator can list them in one go.
@@ -97,10 +115,10 @@ pub fn refuse_unlisted(lines: [[Token]], words: Words) {
   var unlisted = Map<Text, Text>()
   for line in lines {
     for token in line {
-      if token.written is :english(word) and words.spelling_of(word.value) is none {
+      if token is :english(word) and words.spelling_of(word.text.value) is none {
         _ = unlisted.get_or_insert(
-          english.key(word.value),
-          "`{word.value}` (line {token.line_number})",
+          english.key(word.text.value),
+          "`{word.text.value}` (line {word.line_number})",
         )
       }
     }
@@ -114,9 +132,9 @@ pub fn refuse_unlisted(lines: [[Token]], words: Words) {
 
 // A Korean block's own letters, or those of every syllable in an English word's spelling.
 pub spec fn Token.sounds(self, words: Words) -> [Letters] {
-  match @written {
-    :korean(block) => [Letters.of(block)]
-    :english(word) => if words.spelling_of(word.value) is some(parts) {
+  match self {
+    :korean(block, _) => [Letters.of(block)]
+    :english(word) => if words.spelling_of(word.text.value) is some(parts) {
       parts.flat_map(part => part)
     } else {
       []
@@ -139,48 +157,49 @@ fn Token.spelled(self, words: Words) -> List<Spelled> {
   claim if succeeds { result.map(syllable => syllable.letters) == @sounds(words) }
   claim if succeeds {
     every i, syllable in result {
-      syllable.written == @written
-        and syllable.origin == match @written {
-          :korean(_) => :unlisted
-          :english(_) => if i == 0 { :starts_word } else { :continues_word }
-        }
+      match self {
+        :korean(block, _) => syllable.written == :korean(block) and syllable.origin is :unlisted
+        :english(word) => syllable.written == :english(word.text)
+          and syllable.origin == if i == 0 { :starts_word } else { :continues_word }
+      }
     }
   }
 
   // A word is only refused if it's split, over more or fewer notes than it has parts.
   claim fails
-    == (@written is :english(word)
-      and words.spelling_of(word.value) is some(parts)
-      and @note_count > 1
-      and @note_count != parts.size)
+    == (self is :english(word)
+      and words.spelling_of(word.text.value) is some(parts)
+      and word.note_count > 1
+      and word.note_count != parts.size)
 
-  match @written {
-    :korean(block) => [
-      Spelled { written: @written, letters: Letters.of(block), origin: :unlisted, note: @note },
+  match self {
+    :korean(block, note) => [
+      Spelled { written: :korean(block), letters: Letters.of(block), origin: :unlisted, note },
     ]
     :english(word) => {
-      parts = words.spelling_of(word.value) else panic("unlisted words were refused")
-      is_split = @note_count > 1
-      if is_split and parts.size != @note_count {
-        count = parts.size.with_noun("part", "parts")
-        fail @problem(
-          "`{word.value}` is split over {@note_count} notes, but its spelling has {count}"
-        )
-      }
-
-      var spelled = List<Spelled>()
-      for index, part in parts {
-        note = if is_split { @note + index } else { @note }
-        for at, letters in part {
-          invariant spelled.map(syllable => syllable.letters)
-            == parts[..index].flat_map(done => done) + part[..at]
-
-          origin: Origin = if spelled.is_empty() { :starts_word } else { :continues_word }
-          spelled.push(Spelled { written: @written, letters, origin, note })
-        }
-      }
-
-      spelled
+      word.spelled(words.spelling_of(word.text.value) else panic("unlisted words were refused"))
     }
   }
+}
+
+fn EnglishWord.spelled(self, parts: [Part]) -> List<Spelled> {
+  is_split = @note_count > 1
+  if is_split and parts.size != @note_count {
+    count = parts.size.with_noun("part", "parts")
+    fail @problem("`{@text.value}` is split over {@note_count} notes, but its spelling has {count}")
+  }
+
+  var spelled = List<Spelled>()
+  for index, part in parts {
+    note = if is_split { @note + index } else { @note }
+    for at, letters in part {
+      invariant spelled.map(syllable => syllable.letters)
+        == parts[..index].flat_map(done => done) + part[..at]
+
+      origin: Origin = if spelled.is_empty() { :starts_word } else { :continues_word }
+      spelled.push(Spelled { written: :english(@text), letters, origin, note })
+    }
+  }
+
+  spelled
 }

@@ -1,6 +1,6 @@
 // Reads a song's file. Each line goes from its notes and their lyrics to timed syllables.
 import ./extents { Extents }
-import ./lyrics { Token }
+import ./lyrics { Token, Tokenizer }
 import ./notes { Note, WrittenNote, gap_above, leave_gaps, lies_between }
 import ./pauses { Pauses }
 import ./sharing
@@ -89,7 +89,7 @@ fn read_line(heading: Statement, written: [WrittenNote], pauses: Pauses) -> Draf
 
   if heading.words.size == 1 { fail heading.problem("expected `line SINGER`") }
   spec body = written.map(note => note.statement)
-  var sung = List<Note>(), tokens = List<Token>()
+  var sung = List<Note>(), tokenizer = Tokenizer()
   for at, note in written {
     // No gap so far has been sung through if it has a line in it.
     invariant leave_gaps(sung, body[..at], pauses.extents)
@@ -97,14 +97,11 @@ fn read_line(heading: Statement, written: [WrittenNote], pauses: Pauses) -> Draf
     invariant every above in sung { above.until <= sung[sung.size - 1].until }
 
     notes.add_note(edit sung, note, pauses)
-    if not note.is_tie() {
-      lyrics.add_tokens(edit tokens, note.statement, sung.size - 1)
-    }
+    if not note.is_tie() { tokenizer.add_lyric(note.statement, sung.size - 1) }
   }
 
   if sung.is_empty() { fail heading.problem("this line has no notes") }
-  lyrics.refuse_unfinished(tokens)
-  Draft { heading, notes: sung, tokens }
+  Draft { heading, notes: sung, tokens: tokenizer.finish() }
 }
 
 fn Draft.line(self, words: Words) -> Line {

@@ -30,7 +30,7 @@ pub fn read(text: Str) -> Words {
     key = english.key(word)
     if not keys.add(key) { fail statement.problem("`{word}` is given twice") }
     parts = statement.words[2..].map(part => read_part(statement, part))
-    if english.leading_word(word) == word {
+    if english.is_word(word) {
       words.by_english_key[key] = parts
     } else {
       korean = read_korean(statement, word, parts.flat_map(part => part))
@@ -53,8 +53,8 @@ fn read_korean(statement: Statement, word: Str, take spelling: List<Letters>) ->
 }
 
 fn read_part(statement: Statement, text: Str) -> Part {
-  (opening, rest) = unicode.split_prefix_where(text, c => c is 'a'..='z')
-  (middle, ending) = unicode.split_suffix_where(rest, c => c is 'a'..='z')
+  (opening, rest) = unicode.split_prefix_where(text, letters.is_latin_letter)
+  (middle, ending) = unicode.split_suffix_where(rest, letters.is_latin_letter)
   blocks = read_blocks(middle) else fail statement.problem(
     "`{text}` isn't Hangul blocks, with any small Latin letters at the start or the end"
   )
