@@ -1,6 +1,50 @@
 // Which gaps are sung through, and which are pauses.
 import server/scenarios { write_file }
 import ./command { cues, duet, refusal, sing, summary, with_tool }
+import ./samples { Gap, Legato }
+import ./song_file { outline }
+import ./source { problem_in }
+
+test "a short gap is sung through, but only within a line" {
+  notes = "line a\n0 0.9 가\n1 1.899 나\n2 2.95 다\nline a\n3 4 라"
+  expect outline(notes) == "가0-1000 나1000-1899 다2000-2950 / 라3000-4000"
+  expect outline("legato 0\n{notes}") == "가0-900 나1000-1899 다2000-2950 / 라3000-4000"
+}
+
+test "a dash holds a syllable through more notes" {
+  expect outline("line a\n0 1 밤\n1 2 -\n2.1 3 -\n3 4 에") == "밤0-3000 에3000-4000"
+  expect outline("legato 0.5\nline a\n0 1 밤\n1 2 -\n2.5 3 -\n3 4 에") == "밤0-3000 에3000-4000"
+}
+
+test "a dash can't keep a mouth open through a pause, where someone else may be singing" {
+  expect problem_in(outline, "line a\n0 1 밤\n5 6 -\nline b\n2 4 오")
+    == "3: `-` can't hold a syllable across a pause: close the gap, or write what's sung here"
+}
+
+test "a dash is refused just when its gap is longer than the legato" {
+  gap = each(Gap.all)
+  legato = each(Legato.all)
+  problem = problem_in(outline, "line a\n0 1 밤\n1.{gap.time.zero_pad(6)} 2 -\n{legato.text}")
+  expect if gap.time <= legato.time {
+    problem == "none"
+  } else {
+    problem.starts_with("3: `-` can't")
+  }
+}
+
+test "a line runs to the end of its last hold, when it's asked whether a gap has it inside" {
+  (hold, expected) = each(("2 3 -", "아0-1000"), ("2 3.000001 -", "아0-3000"))
+  song = "legato 2\nline a\n0 1 아\n3 4 오\nline b\n1 2 바\n{hold}"
+  expect outline(song).starts_with("{expected} 오3000-4000 /")
+}
+
+test "a line whose times are wrong is reported as that, and not as a pause in another" {
+  above = "legato 2\nline a\n0 1 아\n3 4 -\nline b\n"
+  expect problem_in(outline, "{above}{each("2 2", "9 2")} 바")
+    == "6: a note has to end after it starts"
+  expect problem_in(outline, "{above}2 x 바").starts_with("6: `x` isn't a time")
+  expect problem_in(outline, "{above}2") == "6: expected a note, as in `1.5 2.25 사`"
+}
 
 test "a singer rests through a whole other line, but not through one that only overlaps the gap"
     with scenarios {

@@ -1,6 +1,16 @@
 // Several syllables on one note.
 import server/scenarios
 import ./command { cues, listed_rows, sing, summary, with_tool }
+import ./song_file { outline }
+
+test "syllables share a note equally, and punctuation isn't sung" {
+  expect outline("line a\n0 1 “사랑 해~!”") == "사0-333 랑333-666 해666-1000"
+}
+
+test "an English word's syllables share its note equally with the others" {
+  expect outline("line a\n0 1 Baby,\n1 2 LOVE해\n2 3 -")
+    == "베0-333 이333-666 비666-1000 러v1000-1500 해1500-3000"
+}
 
 test "syllables that share a note get equal frames when each starts halfway through one"
     with scenarios {
