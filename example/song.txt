@@ -8,7 +8,7 @@ line mina
 2.00 2.50 꽃
 2.50 2.75 을
 2.75 3.25 봐
-3.25 3.75 -       # The syllable above is held through this note.
+3.25 3.75 -       # A tie: the syllable above goes on through this note.
 
 # A rap, with several syllables to a note.
 line joon

@@ -3,7 +3,7 @@ part beat_promises
 
 import ./cast { Character, Drawing }
 import ./fit { Shares }
-import ./perform { Fitted, Opening, Performance, Style }
+import ./perform { Fitted, Anticipation, Performance, Style }
 import ./poses { Poses }
 import ./song { Song }
 
@@ -63,9 +63,9 @@ fn move_openings(edit lines: [List<Fitted>]) {
           lines[line][j].span.end -= length
           lines[at][i].shares.vowel += length
           lines[at][i].span.start -= length
-          lines[at][i].opening = :moved
+          lines[at][i].anticipation = :moved
         } else {
-          lines[at][i].opening = :stayed
+          lines[at][i].anticipation = :stayed
         }
       }
 

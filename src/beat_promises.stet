@@ -26,7 +26,7 @@ spec fn lands_on_beat(moved: Performance, shared: [List<Fitted>]) -> Bool {
   every at, line in moved.fitted {
     every i, syllable in line {
       beat = shared[at][i].span.start
-      if syllable.opening is :moved {
+      if syllable.anticipation is :moved {
         Poses { opening, glide, vowel, .. } = syllable.plan.poses
         0 < beat < moved.frames.size
           and opening?.drawing == moved.frames[beat - 1]
@@ -87,7 +87,7 @@ spec fn is_kept(syllable: Fitted, shared: Fitted) -> Bool {
 }
 
 spec fn lead(syllable: Fitted) -> Int {
-  if syllable.opening is :moved { syllable.shares.opening } else { 0 }
+  if syllable.anticipation is :moved { syllable.shares.opening } else { 0 }
 }
 
 // An opening moves just when it touches a syllable whose vowel, with what that gained from its own
@@ -97,12 +97,12 @@ spec fn follows_rule(lines: [List<Fitted>], shared: [List<Fitted>], at: Int, i: 
 
   syllable = lines[at][i]
   length = syllable.shares.opening
-  unmoved: Opening = if length == 0 { :as_shared } else { :stayed }
-  (line, j) = position_before(shared, at, i) else return syllable.opening == unmoved
+  unmoved: Anticipation = if length == 0 { :as_shared } else { :stayed }
+  (line, j) = position_before(shared, at, i) else return syllable.anticipation == unmoved
   (before, was) = (lines[line][j], shared[line][j])
   can_move =
     was.span.end == shared[at][i].span.start and 0 < length < was.shares.vowel + lead(before)
-  syllable.opening == (if can_move { :moved } else { unmoved })
+  syllable.anticipation == (if can_move { :moved } else { unmoved })
     and before.span.end == was.span.end - lead(syllable)
 }
 

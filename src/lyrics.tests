@@ -20,7 +20,7 @@ test "one message names each unlisted word once, at the first line of the file t
       + "`Tonight` (line 2), `it’s` (line 4), `22` (line 4), `dancing` (line 6)"
 }
 
-test "each note of a split word takes one part, past any hold or pause" {
+test "each note of a split word takes one part, past any tie or pause" {
   expect outline("line a\n0 0.5 ba-\n0.5 1 -\n1.5 1.54 by") == "베0-250 이250-1000 비1500-1540"
   expect outline("line a\n0 2 오 For- # long\n2 3 ev-\n3 6 “er” 오 ba-\n6 7 BY!")
     == "오0-1000 f오1000-2000 레2000-3000 v어3000-3750 오3750-4500 베4500-5250 이5250-6000 비6000-7000"
@@ -72,7 +72,7 @@ test "a split word that isn't listed is named whole, at the line where it starts
     .ends_with(": `lovely` (line 2)")
 }
 
-test "a split word goes on past a hold and a pause" with scenarios {
+test "a split word goes on past a tie and a pause" with scenarios {
   with_tool(() => {
     expect sing("line mina\n0 0.5 ba-\n0.5 1 -\n1.5 1.54 by\n", words: "baby = 베이 비\n")
       == summary("mina: 37 frames, 3 syllables, 1 simplified, 1 to check")

@@ -11,17 +11,17 @@ test "a short gap is sung through, but only within a line" {
   expect outline("legato 0\n{notes}") == "가0-900 나1000-1899 다2000-2950 / 라3000-4000"
 }
 
-test "a dash holds a syllable through more notes" {
+test "a tie lengthens a syllable through more notes" {
   expect outline("line a\n0 1 밤\n1 2 -\n2.1 3 -\n3 4 에") == "밤0-3000 에3000-4000"
   expect outline("legato 0.5\nline a\n0 1 밤\n1 2 -\n2.5 3 -\n3 4 에") == "밤0-3000 에3000-4000"
 }
 
-test "a dash can't keep a mouth open through a pause, where someone else may be singing" {
+test "a tie can't keep a mouth open through a pause, where someone else may be singing" {
   expect problem_in(outline, "line a\n0 1 밤\n5 6 -\nline b\n2 4 오")
     == "3: `-` can't hold a syllable across a pause: close the gap, or write what's sung here"
 }
 
-test "a dash is refused just when its gap is longer than the legato" {
+test "a tie is refused just when its gap is longer than the legato" {
   gap = each(Gap.all)
   legato = each(Legato.all)
   problem = problem_in(outline, "line a\n0 1 밤\n1.{gap.time.zero_pad(6)} 2 -\n{legato.text}")
@@ -32,9 +32,9 @@ test "a dash is refused just when its gap is longer than the legato" {
   }
 }
 
-test "a line runs to the end of its last hold, when it's asked whether a gap has it inside" {
-  (hold, expected) = each(("2 3 -", "아0-1000"), ("2 3.000001 -", "아0-3000"))
-  song = "legato 2\nline a\n0 1 아\n3 4 오\nline b\n1 2 바\n{hold}"
+test "a line runs to the end of its last tie, when it's asked whether a gap has it inside" {
+  (tie, expected) = each(("2 3 -", "아0-1000"), ("2 3.000001 -", "아0-3000"))
+  song = "legato 2\nline a\n0 1 아\n3 4 오\nline b\n1 2 바\n{tie}"
   expect outline(song).starts_with("{expected} 오3000-4000 /")
 }
 
@@ -58,7 +58,7 @@ test "a singer rests through a whole other line, but not through one that only o
   })
 }
 
-test "a dash can't hold a syllable through a whole other line" with scenarios {
+test "a tie can't reach across a whole other line" with scenarios {
   with_tool(() => {
     message = "`-` can't hold a syllable across a pause: close the gap, or write what's sung here"
     expect sing("legato 2\nline mina\n0 1 아\n3 4 -\nline joon\n1.5 2.5 바보\n", cast: duet)

@@ -15,18 +15,19 @@ import ./timing { Frame, Instant, Rate, Time }
 // What the whole cast has in common, besides the song.
 pub data Style { table: Table, rules: Rules, rate: Rate, hold: Hold }
 
-// A syllable once endings have been carried, and how a character would show it given time.
-pub data Plan { written: Syllable, sung: Letters, shapes: Shapes, poses: Poses }
+// A syllable, the letters that it's `sung` with once endings have been carried, and how a character
+// would show it given time.
+pub data Plan { syllable: Syllable, sung: Letters, shapes: Shapes, poses: Poses }
 
 // What anticipation did with a syllable's opening. One with no frames is left as it was shared.
-pub type Opening = as_shared | moved | stayed
+pub type Anticipation = as_shared | moved | stayed
 
 // A syllable as it went into the frames. Its span includes its opening, wherever that is.
-pub data Fitted { plan: Plan, span: Span, shares: Shares, opening: Opening = :as_shared }
+pub data Fitted { plan: Plan, span: Span, shares: Shares, anticipation: Anticipation = :as_shared }
 
 // Where the syllable started when the frames were shared out.
 pub fn Fitted.shared_start(self) -> Int {
-  if @opening is :moved { @span.start + @shares.opening } else { @span.start }
+  if @anticipation is :moved { @span.start + @shares.opening } else { @span.start }
 }
 
 pub data Performance {
@@ -145,7 +146,7 @@ fn sing(edit frames: [Drawing], line: Line, character: Character, style: Style) 
   claim if succeeds { end_by(result, style.rate.frame_at_time(line.end)) }
   claim if succeeds {
     every i, syllable in result {
-      syllable.opening is :as_shared
+      syllable.anticipation is :as_shared
         and style.rate.frame_at_time(line.start) <= syllable.span.start
         and end_by(result[..i], syllable.span.start)
     }
@@ -189,18 +190,18 @@ fn plan_line(line: Line, character: Character, style: Style) -> List<Plan> {
   var plans = List<Plan>()
   plans.reserve(line.syllables.size)
   for i, sung in style.rules.apply(line.syllables) {
-    written = line.syllables[i]
+    syllable = line.syllables[i]
     shapes = style.table.shapes_of(sung) catch MissingLetter { place, letter } {
       message = "the mouth table lacks the {place.name} {letter}, which {sung.joined()} needs"
-      fail Problem { line_number: written.line_number, message }
+      fail Problem { line_number: syllable.line_number, message }
     }
 
     chosen = poses.choose(shapes, character, style.table) catch MissingDrawing { shape } {
       message = "{character.name} has nothing to show for `{shape}`, which {sung.joined()} needs"
-      fail Problem { line_number: written.line_number, message }
+      fail Problem { line_number: syllable.line_number, message }
     }
 
-    plans.push(Plan { written, sung, shapes, poses: chosen })
+    plans.push(Plan { syllable, sung, shapes, poses: chosen })
   }
 
   plans

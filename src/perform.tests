@@ -116,7 +116,7 @@ test "a missing letter or drawing is reported at its own note, as it's sung" {
 
 // With so few times to choose from, lines often fill, touch or straddle each other's gaps.
 type Beats = Int where 0 <= it <= 4
-data Step { gap: Beats, is_long: Bool, is_hold: Bool }
+data Step { gap: Beats, is_long: Bool, is_tie: Bool }
 type Steps = List<Step> where 1 <= it.size <= 3
 type Verses = List<Steps> where 2 <= it.size <= 5
 
@@ -143,12 +143,12 @@ test "a gap is a pause just when it's longer than the legato, or has a whole lin
     characters += "character s{singer}\nshapes . A\nrest .\n"
     var frames = ""
     for i, (start, end) in notes {
-      is_hold = i > 0 and verses[singer][i].is_hold
-      lyrics += "{start} {end} {if is_hold { "-" } else { "아" }}\n"
+      is_tie = i > 0 and verses[singer][i].is_tie
+      lyrics += "{start} {end} {if is_tie { "-" } else { "아" }}\n"
       gap = start - frames.size
       has_line = lines.any(other => other.all(note => frames.size <= note.0 and note.1 <= start))
       rests = i == 0 or gap > legato or has_line
-      if rests and is_hold and mistake is none { mistake = lyrics.count("\n") }
+      if rests and is_tie and mistake is none { mistake = lyrics.count("\n") }
       frames += (if rests { "." } else { "A" }).repeat(gap) + "A".repeat(end - start)
     }
 

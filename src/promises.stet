@@ -50,10 +50,10 @@ spec fn fits_line(fitted: [Fitted], line: Line, character: Character, style: Sty
 // A syllable comes after the one before it. If they touch, either lends a frame that the other
 // needs.
 spec fn Fitted.follows(self, before: Fitted, rate: Rate) -> Bool {
-  joint = rate.frame_at_instant(@plan.written.start)
+  joint = rate.frame_at_instant(@plan.syllable.start)
   need_before = before.plan.poses.frames_needed()
   before.span.end <= @span.start
-    and (rate.frame_at_instant(before.plan.written.end) != joint
+    and (rate.frame_at_instant(before.plan.syllable.end) != joint
       or spans.have_lent(before.span, need_before, @span, @plan.poses.frames_needed(), joint))
 }
 
@@ -61,7 +61,7 @@ spec fn Fitted.follows(self, before: Fitted, rate: Rate) -> Bool {
 spec fn Plan.is_for(self, line: Line, i: Int, character: Character, style: Style) -> Bool {
   require 0 <= i < line.syllables.size
 
-  @written == line.syllables[i]
+  @syllable == line.syllables[i]
     and @sung == style.rules.as_sung(line.syllables, i)
     and style.table.listed_shapes(@sung) == @shapes
     and @poses.stand_for(@shapes, character, style.table)
@@ -110,7 +110,7 @@ pub spec fn are_in_order(lines: [List<Fitted>]) -> Bool {
 // No opening has moved yet.
 pub spec fn are_as_shared(lines: [List<Fitted>]) -> Bool {
   every line in lines {
-    every syllable in line { syllable.opening is :as_shared }
+    every syllable in line { syllable.anticipation is :as_shared }
   }
 }
 

@@ -1,7 +1,7 @@
 // Writes a singer's review sheet, which says what became of each syllable.
 import unicode
 import ./cast { Drawing }
-import ./perform { Fitted, Performance, Style }
+import ./perform { Fitted, Performance, Plan, Style }
 import ./poses { Pose }
 import ./song { Line, Song }
 import ./spans { Span }
@@ -32,7 +32,7 @@ pub fn Review.new(performance: Performance, style: Style) -> Review {
 }
 
 pub fn Review.summary(self) -> Text {
-  cuts = @performance.fitted.flat_map(line => line.map(syllable => @cuts(syllable)))
+  cuts = @performance.fitted.flat_map(line => line.map(fitted => @cuts(fitted)))
   simplified = cuts.count(some_cuts => not some_cuts.is_empty())
   to_check = cuts.count(some_cuts => some_cuts.any(cut => cut.needs_checking()))
   frames = @performance.frames.size.with_noun("frame", "frames")
@@ -61,8 +61,8 @@ pub fn Review.sheet(self, song: Song) -> Text {
 fn Review.substitutions(self) -> List<Text> {
   var wanted = Set<Text>()
   for line in @performance.fitted {
-    for syllable in line {
-      shapes = syllable.plan.shapes
+    for fitted in line {
+      shapes = fitted.plan.shapes
       for part in [shapes.opening, shapes.glide, some(shapes.vowel), shapes.ending] {
         if part is some(shape) { _ = wanted.add(shape) }
       }
@@ -107,18 +107,18 @@ fn frames_text(span: Span) -> Text {
 
 fn Review.rows(self, line: [Fitted]) -> Text {
   var rows: List<List<Text>> = [["frames", "written", "sung", "letters", "shapes", "remarks"]]
-  for syllable in line {
-    sung = syllable.plan.sung
+  for fitted in line {
+    Plan { syllable, sung, .. } = fitted.plan
     ending = if sung.ending is some(letter) { " {letter}" } else { "" }
-    var remarks = @moves(syllable) + @cuts(syllable).map(cut => cut.remark())
-    if syllable.plan.written.origin is not :unlisted { remarks.insert(0, "listed") }
-    if syllable.opening is :stayed { remarks.push("opening on the beat") }
+    var remarks = @moves(fitted) + @cuts(fitted).map(cut => cut.remark())
+    if syllable.origin is not :unlisted { remarks.insert(0, "listed") }
+    if fitted.anticipation is :stayed { remarks.push("opening on the beat") }
     rows.push([
-      frames_text(syllable.span),
-      syllable.plan.written.written.text(),
+      frames_text(fitted.span),
+      syllable.written.text(),
       sung.joined(),
       "{sung.opening} {sung.vowel}{ending}",
-      @shapes_text(syllable.span),
+      @shapes_text(fitted.span),
       remarks.join("; "),
     ])
   }
@@ -133,16 +133,16 @@ fn Review.shapes_text(self, span: Span) -> Text {
 }
 
 // These are about borrowing, so an opening that has moved doesn't count.
-fn Review.moves(self, syllable: Fitted) -> List<Text> {
-  own = spans.nearest(syllable.plan.written, @style.rate)
+fn Review.moves(self, fitted: Fitted) -> List<Text> {
+  own = spans.nearest(fitted.plan.syllable, @style.rate)
   var moves = List<Text>()
-  if syllable.shared_start() < own.start { moves.push("starts a frame early") }
-  if syllable.shared_start() > own.start { moves.push("starts a frame late") }
+  if fitted.shared_start() < own.start { moves.push("starts a frame early") }
+  if fitted.shared_start() > own.start { moves.push("starts a frame late") }
   moves
 }
 
-fn Review.cuts(self, syllable: Fitted) -> List<Cut> {
-  Fitted { plan, span, shares, .. } = syllable
+fn Review.cuts(self, fitted: Fitted) -> List<Cut> {
+  Fitted { plan, span, shares, .. } = fitted
   var cuts = List<Cut>()
   if shares.opening == 0 and plan.poses.opening is some(pose) {
     cuts.push(@consonant_cut(pose, plan.shapes.opening, span.start - 1))

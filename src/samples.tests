@@ -70,7 +70,7 @@ pub data Note {
   beat: Beat,
   lyric: Lyric,
   more: MoreLyrics,
-  held: Beat?,
+  tie: Beat?,
   english: (English, Placing)?,
 }
 
@@ -189,13 +189,13 @@ fn Part.timed(
       syllables.push(Timed { ..timed, start: cuts[i], end: cuts[i + 1] })
     }
 
-    if note.held is some(beat) {
-      // A hold after a pause is a mistake, so its gap is cut to the longest that's sung through, or
+    if note.tie is some(beat) {
+      // A tie after a pause is a mistake, so its gap is cut to the longest that's sung through, or
       // closed if it has a line in it.
       gap_end = now + min(beat.gap?.time else 0, legato.time)
-      held_from = if has_line_between(others, now, gap_end) { now } else { gap_end }
+      tie_start = if has_line_between(others, now, gap_end) { now } else { gap_end }
       now = gap_end + beat.length.time
-      text += "{as_seconds(held_from)} {as_seconds(now)} -\n"
+      text += "{as_seconds(tie_start)} {as_seconds(now)} -\n"
       syllables[syllables.size - 1].end = now * ticks
     }
   }

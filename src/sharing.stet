@@ -22,7 +22,7 @@ pub fn share_notes(notes: [Note], spelled: [Spelled]) -> List<Syllable> {
       and notes[syllable.note].has(result[i])
   }
 
-  // The shares are exactly equal. Only the last goes on through any holds.
+  // The shares are exactly equal. Only the last goes on through any ties.
   claim every i, syllable in spelled {
     index = spelled[..i].count(other => other.note == syllable.note)
     count = spelled.count(other => other.note == syllable.note)

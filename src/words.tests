@@ -34,7 +34,7 @@ test "neither case nor the kind of apostrophe matters" {
   expect spelled("i'm = 아임", "im") is none
 }
 
-test "a Korean word matches across notes, holds, short gaps, spaces and punctuation" {
+test "a Korean word matches across notes, ties, short gaps, spaces and punctuation" {
   notes = each("0 1 맛없어", "0 1 맛, 없~어", "0 1 맛\n1 2 -\n2.1 3 없-\n3 4 어")
   expect respelled("맛없어 = 마덥 써", notes) == "+마덥써"
 }
