@@ -10,7 +10,7 @@ import ./song { Song }
 // Returns the performances with every opening moved that can be.
 pub fn anticipate(take performances: List<Performance>) -> List<Performance> {
   proved require every performance in performances {
-    performance.shows_syllables() and perform.are_as_shared(performance.fitted)
+    performance.draws_syllables() and perform.are_as_shared(performance.fitted)
   }
 
   claim are_anticipated(result, old performances)
@@ -21,7 +21,7 @@ pub fn anticipate(take performances: List<Performance>) -> List<Performance> {
 }
 
 fn anticipate_one(edit performance: Performance) {
-  proved require performance.shows_syllables() and perform.are_as_shared(performance.fitted)
+  proved require performance.draws_syllables() and perform.are_as_shared(performance.fitted)
   claim is_anticipated(performance, old performance)
 
   spec shared = performance.fitted
@@ -82,11 +82,11 @@ fn has_room(before: Fitted, next: Fitted) -> Bool {
 fn redraw(edit frames: [Drawing], lines: [List<Fitted>]) {
   proved require perform.are_in_order(lines)
   proved require every line in lines {
-    every syllable in line { syllable.can_fill(frames.size) }
+    every syllable in line { syllable.can_be_drawn(frames.size) }
   }
 
   claim every line in lines {
-    every syllable in line { syllable.fills(frames) }
+    every syllable in line { syllable.is_drawn(frames) }
   }
 
   claim every frame, drawing in frames { drawing == (old frames)[frame] or covers(lines, frame) }
@@ -94,10 +94,10 @@ fn redraw(edit frames: [Drawing], lines: [List<Fitted>]) {
   for at, line in lines {
     for i, Fitted { plan, span, shares, .. } in line {
       invariant every done in lines[..at] {
-        every syllable in done { syllable.fills(frames) }
+        every syllable in done { syllable.is_drawn(frames) }
       }
 
-      invariant every syllable in line[..i] { syllable.fills(frames) }
+      invariant every syllable in line[..i] { syllable.is_drawn(frames) }
 
       plan.poses.draw_shares(edit frames[span.start..span.end], shares)
     }

@@ -11,7 +11,7 @@ pub spec fn are_anticipated(moved: [Performance], shared: [Performance]) -> Bool
 pub spec fn is_anticipated(moved: Performance, shared: Performance) -> Bool {
   identical(moved.character, shared.character)
     and are_moved(moved.fitted, shared.fitted)
-    and moved.shows_syllables()
+    and moved.draws_syllables()
     and lands_on_beat(moved, shared.fitted)
     and moved.frames.size == shared.frames.size
     and every frame, drawing in moved.frames {
@@ -150,10 +150,10 @@ proof fn moving_keeps_to_sung_frames(lines: [List<Fitted>], shared: [List<Fitted
 // Moving openings never shows a drawing that isn't owned, or moves a mouth that should be resting.
 pub proof fn keeps_promises(moved: Performance, shared: Performance, song: Song, style: Style) {
   require is_anticipated(moved, shared)
-  require shared.fills_song(song, style.rate),
+  require shared.owns_every_frame(song, style.rate),
     shared.rests_when_silent(song, style.rate),
-    shared.sings_own_lines(song, style)
-  claim moved.fills_song(song, style.rate)
+    shared.sings_lines_as_shared(song, style)
+  claim moved.owns_every_frame(song, style.rate)
   claim moved.rests_when_silent(song, style.rate)
 
   moving_keeps_to_sung_frames(moved.fitted, shared.fitted)
@@ -173,7 +173,7 @@ pub proof fn keeps_promises(moved: Performance, shared: Performance, song: Song,
 }
 
 proof fn shows_owned(syllable: Fitted, frames: [Drawing], character: Character) {
-  require syllable.fills(frames), poses.are_owned_by(syllable.plan.poses, character)
+  require syllable.is_drawn(frames), poses.are_owned_by(syllable.plan.poses, character)
   claim every frame in syllable.span.start..syllable.span.end {
     frames[frame] < character.drawings.size
   }

@@ -78,7 +78,7 @@ fn run(options: Options) {
   // Whether or not openings move, every frame has an owned drawing, and a silent mouth rests.
   claim before save(saved, saved_song, saved_style, _) {
     every performance in saved {
-      performance.fills_song(saved_song, saved_style.rate)
+      performance.owns_every_frame(saved_song, saved_style.rate)
         and performance.rests_when_silent(saved_song, saved_style.rate)
     }
   }
@@ -113,7 +113,7 @@ fn run(options: Options) {
     spec shared = performances
     performances = beat.anticipate(performances)
     prove every i, moved in performances {
-      moved.fills_song(lyrics, style.rate) and moved.rests_when_silent(lyrics, style.rate)
+      moved.owns_every_frame(lyrics, style.rate) and moved.rests_when_silent(lyrics, style.rate)
     } by {
       beat.keeps_promises(moved, shared[i], lyrics, style)
     }

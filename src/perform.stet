@@ -1,5 +1,5 @@
 // Works out what each character's mouth shows on every frame of a song.
-part promises
+part perform_promises
 
 import ./carry { Rules }
 import ./cast { Character, Drawing }
@@ -50,15 +50,16 @@ pub fn by_cast(song: Song, characters: [Character], style: Style) -> List<Perfor
 
   claim if succeeds {
     every performance in result {
-      performance.fills_song(song, style.rate)
+      performance.owns_every_frame(song, style.rate)
         and performance.rests_when_silent(song, style.rate)
-        and performance.sings_own_lines(song, style)
+        and performance.sings_lines_as_shared(song, style)
     }
   }
 
+  // This is what beat.anticipate needs, and is all that it has to know of how frames were shared.
   claim if succeeds {
     every performance in result {
-      performance.shows_syllables() and are_as_shared(performance.fitted)
+      performance.draws_syllables() and are_as_shared(performance.fitted)
     }
   }
 
@@ -80,11 +81,11 @@ fn check_singers(line: Line, characters: [Character]) {
 fn by_character(song: Song, character: Character, style: Style) -> Performance {
   claim succeeds == can_perform(song, character, style)
   claim if succeeds { identical(result.character, character) }
-  claim if succeeds { result.fills_song(song, style.rate) }
+  claim if succeeds { result.owns_every_frame(song, style.rate) }
   claim if succeeds { result.rests_when_silent(song, style.rate) }
-  claim if succeeds { result.sings_own_lines(song, style) }
+  claim if succeeds { result.sings_lines_as_shared(song, style) }
   claim if succeeds { are_in_order(result.fitted) and are_as_shared(result.fitted) }
-  claim if succeeds { result.shows_syllables() } by { shown_lines_fill(result, song, style) }
+  claim if succeeds { result.draws_syllables() } by { shared_lines_are_drawn(result, song, style) }
 
   var frames = List.filled(style.rate.frame_at_time(song.length), character.rest)
   var fitted = List.filled(song.lines.size, List<Fitted>()), busy_until: Time = 0
@@ -96,8 +97,8 @@ fn by_character(song: Song, character: Character, style: Style) -> Performance {
     invariant every j, other in song.lines {
       if j < at and other.is_sung_by(character.name) {
         other.end <= busy_until
-          and fits_line(fitted[j], other, character, style)
-          and are_shown(fitted[j], frames, character, style)
+          and are_placed_as_shared(fitted[j], other, character, style)
+          and are_drawn_as_shared(fitted[j], frames, character, style)
           and end_by(fitted[j], style.rate.frame_at_time(busy_until))
       } else {
         fitted[j].is_empty()
@@ -141,8 +142,8 @@ fn sing(edit frames: [Drawing], line: Line, character: Character, style: Style) 
     frames[frame] == (old frames)[frame]
   }
 
-  claim if succeeds { fits_line(result, line, character, style) }
-  claim if succeeds { are_shown(result, frames, character, style) }
+  claim if succeeds { are_placed_as_shared(result, line, character, style) }
+  claim if succeeds { are_drawn_as_shared(result, frames, character, style) }
   claim if succeeds { end_by(result, style.rate.frame_at_time(line.end)) }
   claim if succeeds {
     every i, syllable in result {
@@ -165,7 +166,7 @@ fn sing(edit frames: [Drawing], line: Line, character: Character, style: Style) 
     invariant i == 0 or end_by(fitted, placed[i - 1].end)
 
     // Each syllable is drawn after the frames of those before it, so they stay as they were.
-    invariant are_shown(fitted, frames, character, style)
+    invariant are_drawn_as_shared(fitted, frames, character, style)
 
     plan = plans[i]
     lips_are_closed = span.start > 0 and closed.has(frames[span.start - 1])

@@ -151,7 +151,7 @@ spec fn Poses.move_lips(self, frames: [Drawing], lips_are_closed: Bool) -> Bool 
 }
 
 // Whether the frames show each pose for just its share, in the order that they're sung.
-pub spec fn Poses.fill(self, frames: [Drawing], shares: Shares) -> Bool {
+pub spec fn Poses.are_drawn(self, frames: [Drawing], shares: Shares) -> Bool {
   vowel_start = shares.opening + shares.glide
   frames.size == fit.total(shares)
     and (shares.opening == 0
@@ -165,7 +165,7 @@ pub spec fn Poses.fill(self, frames: [Drawing], shares: Shares) -> Bool {
 }
 
 // Whether the shares add up, and are only for poses that there are.
-pub spec fn Poses.can_fill(self, frame_count: Int, shares: Shares) -> Bool {
+pub spec fn Poses.can_be_drawn(self, frame_count: Int, shares: Shares) -> Bool {
   frame_count == fit.total(shares)
     and (shares.opening == 0 or @opening is not none)
     and (shares.glide == 0 or @glide is not none)
@@ -180,7 +180,7 @@ spec fn Poses.drop_none_if_slow(self, shares: Shares, hold: Hold) -> Bool {
       and (@ending is none or shares.ending == hold))
 }
 
-pub spec fn Poses.are_drawn(
+pub spec fn Poses.are_drawn_as_shared(
   self,
   frames: [Drawing],
   shares: Shares,
@@ -189,7 +189,7 @@ pub spec fn Poses.are_drawn(
 ) -> Bool {
   opaque
 
-  @fill(frames, shares)
+  @are_drawn(frames, shares)
     and @keep_essentials(frames, hold)
     and @move_lips(frames, lips_are_closed)
     and @drop_none_if_slow(shares, hold)
@@ -201,7 +201,7 @@ pub spec fn Poses.are_drawn(
 // Fills a syllable's frames, and returns how it shared them. `lips_are_closed` is about the frame
 // before them.
 pub fn Poses.draw(self, edit frames: [Drawing], hold: Hold, lips_are_closed: Bool) -> Shares {
-  claim @are_drawn(frames, result, hold, lips_are_closed)
+  claim @are_drawn_as_shared(frames, result, hold, lips_are_closed)
 
   shares = fit.share(@sounds(), frames.size, hold, lips_are_closed)
   @draw_shares(edit frames, shares)
@@ -209,8 +209,8 @@ pub fn Poses.draw(self, edit frames: [Drawing], hold: Hold, lips_are_closed: Boo
 }
 
 pub fn Poses.draw_shares(self, edit frames: [Drawing], shares: Shares) {
-  proved require @can_fill(frames.size, shares)
-  claim @fill(frames, shares)
+  proved require @can_be_drawn(frames.size, shares)
+  claim @are_drawn(frames, shares)
 
   for offset, edit drawing in frames { drawing = @drawing_at(shares, offset) }
 }
