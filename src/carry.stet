@@ -84,6 +84,9 @@ pub fn Rules.apply(self, line: [Syllable]) -> List<Letters> {
   // Every rule that applies is followed, and nothing else changes.
   claim every i in 0..line.size { result[i] == @as_sung(line, i) }
 
+  // The claims from here on follow from that one. They stay because they don't use `as_sung`, so a
+  // slip that it shared with the code couldn't hide these harms.
+
   // Nothing is carried across a pause, or over either end of the line.
   claim every i, syllable in line {
     if i == 0 or line[i - 1].end != syllable.start { result[i].opening == syllable.letters.opening }

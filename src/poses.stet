@@ -61,7 +61,8 @@ pub fn choose(shapes: Shapes, character: Character, table: Table) -> Poses {
   claim if succeeds { are_owned_by(result, character) }
   claim if succeeds { result.stand_for(shapes, character, table) }
 
-  // No closure is left out.
+  // No closure is left out. `stand_for` implies this, but it's the worst harm that could be done
+  // here, so it's also said without that function, of the sounds that frames are shared among.
   claim if succeeds and shapes.opening is some(shape) and table.is_closure(shape) {
     result.sounds().opening is :closure
   }

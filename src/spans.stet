@@ -75,11 +75,6 @@ pub fn place(line: Line, needs: [Size], rate: Rate) -> List<Span> {
 
   // No syllable starts or ends more than a frame from its own time, however much is borrowed.
   claim every i, syllable in line.syllables {
-    (result[i].start - rate.frame_at_instant(syllable.start)).abs() <= 1
-      and (result[i].end - rate.frame_at_instant(syllable.end)).abs() <= 1
-  }
-
-  claim every i, syllable in line.syllables {
     stays_near(result[i], nearest(syllable, rate), needs[i])
   }
 

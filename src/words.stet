@@ -111,7 +111,8 @@ pub fn Words.respell_korean(self, line: [Syllable]) -> List<Syllable> {
   claim result.size == line.size
   claim every i in 0..line.size { @respells(line, i, result[i]) }
 
-  // No syllable is moved, and an English word's spelling isn't looked up again.
+  // No syllable is moved, and an English word's spelling isn't looked up again. `respells` implies
+  // this, but here it's said without relying on how words are matched.
   claim every i, syllable in line {
     result[i].start == syllable.start
       and result[i].end == syllable.end
