@@ -20,6 +20,9 @@ There are none.
 
 ## Other rules
 - Times go up to 24 hours and frame rates from 1 to 1,000, so that the arithmetic is exact.
+- The whole cast's syllables and frames have to fit in memory at once. A cue file for 24 hours at
+  1,000 frames a second takes about 2 GB of disk.
+- A file that isn't UTF-8 counts as one that can't be read.
 - Any of Unicode's line breaks ends a line of a file, including a CR by itself.
 - A time or a rate is read to six places, and any more are ignored. A note's shares aren't cut to
   six places. A time that's halfway between two frames goes to the later one, and the song's length
@@ -29,15 +32,16 @@ There are none.
 - Text is read with its letters joined (Unicode's NFC), so a name that was saved as separate letters
   is written out joined, in file names and in cue files.
 - Lines may be listed in any order, and different singers' lines may overlap. One singer's may not.
-- A `-` counts as a note, both for where a gap is and for where the line inside it ends.
+- A tie counts as a note, both for where a gap is and for where the line inside it ends.
 - Punctuation, symbols and spaces in a lyric aren't sung, so endings are carried between words too.
-  They do end an English word, as an invisible character does. A letter such as é is refused.
+  A symbol that stands for a word, such as &, is skipped without a remark. So is an invisible
+  character, but a letter such as é is refused.
 - Only the keyboard's `-` splits a word, and only an English one. Punctuation may come before the
   rest of the word on the next note, but a Korean syllable may not.
 - Apostrophes that touch the letters at a split all belong to the word, so `I'-` and then `'m` is
   `I''m`, and `ba-` and then `‘by’` is `ba'by`. Like `dancin-`, `dancin'-` is a mistake if no English
   follows it.
-- A Korean word matches across a hold, but not across an English word.
+- A Korean word matches across a tie, but not across an English word.
 - A run of Latin letters, such as `th`, is one consonant. The rules file can't name one.
 - Each pair of syllables gets at most one rule, which is chosen by the letters as they're written,
   or as the word list spells them.
@@ -49,22 +53,22 @@ There are none.
   unless it's a closure.
 - A syllable with a single frame shows its closure, unless the lips were closed on the frame before.
   The frame after isn't looked at, so a one-frame 엄 in 엄마 loses its vowel, and the sheet marks it.
-- An opening moves into the singer's own line before, if no frame lies between them. The vowel
-  before it may shrink to one frame, even if that's less than a hold.
-- Frames aren't shared out again once openings have moved, so a dropped shape stays dropped. If a
-  one-frame 마 moves and gains its vowel, a syllable that shared its closure is then marked `CHECK`.
+- An opening moves into the singer's own line before, if no frame lies between them.
+- Frames aren't shared out again once openings have moved, so a dropped shape stays dropped.
 - The mouth table only needs the letters that are sung, but it has to name a closure.
 - A lip letter without a closure is reported after the table's other mistakes, but before a letter
   that the table lacks. If there are several, the message names the first in the file.
 - A character's name has only letters, digits, - and _, fits in 244 bytes, isn't `all`, and differs
   from the others by more than case. A character with no lines still gets both files.
-- Only the first mistake is reported, except that all the unlisted English words are named together,
-  each as it's first written. They're looked up once the song's notes have all been read.
+- Only the first mistake is reported. English words are looked up once the song's notes have all been
+  read, and each unlisted one is named as it's first written.
 - On the review sheet, "listed" comes before a syllable's other remarks. It doesn't show a letter
   that a Latin one replaced, so `f포` is shown as `f오`.
-- Each file is replaced whole or not at all. They're all written before any is put in place, up to
-  200 files or 64 MiB at a time, so a disk that fills up leaves the earlier ones as they were. A
-  kill or a disk error while they're being put in place can leave some old and some new.
+- Each file is replaced whole or not at all. They're saved in batches of up to 200 files or 64 MiB,
+  and a batch is all written before any of it is put in place, so a disk that fills up leaves that
+  batch's earlier files as they were. A failure in a later batch, or a kill or a disk error while
+  files are being put in place, can leave some old and some new. Nothing in the folder says so.
 - Other files in the folder are left alone, including those of a character who has left the cast.
 - A run whose output would replace one of its input files saves nothing, and exits with 2.
+- A folder in an output file's place, or a link that leads out of the output folder, exits with 3.
 - Two runs that write to the same folder take turns.
