@@ -5,7 +5,10 @@ example="$(dirname "$0")/../example"
 umask 022
 
 "$PROGRAM" "$example/song.txt" --mouths "$example/mouths.txt" --cast "$example/cast.txt" \
-  --rules "$example/rules.txt" --words "$example/words.txt" --out cues
+  --rules "$example/rules.txt" --words "$example/words.txt" --out cues > printed.txt
+
+# It prints just what README.md shows.
+sed -n 's/^    \(.* to check\)$/\1/p' "$example/../README.md" | diff - printed.txt
 
 # Sixteen seconds at 24 frames a second, and a header.
 for singer in mina joon bori; do
