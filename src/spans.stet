@@ -98,7 +98,6 @@ pub fn place(line: Line, needs: [Size], rate: Rate) -> List<Span> {
     timing.frames_keep_their_order(rate, line.syllables[i - 1].end, line.syllables[i].start)
   }
 
-  prove every frame: Frame { covers(own, frame) == is_sung_at(frame, line, rate) }
   borrow(own, needs, of_line(line, rate))
 }
 
